@@ -1,0 +1,81 @@
+import ./orbit { Dipole, Orbit }
+
+// Along this orbit the field is a steady 30 microteslas, toward inertial +z.
+const steady = Field {
+  orbit: Orbit { altitude: 0.0, inclination: 0.0, start: 0.0 },
+  dipole: Dipole { strength: 30e-6, tilt: 0.0, pole_longitude: 0.0 },
+}
+
+const coils_off = vec3(0.0, 0.0, 0.0)
+
+const lopsided = Mat3 {
+  x: vec3(0.040, 0.002, -0.001),
+  y: vec3(0.002, 0.030, 0.003),
+  z: vec3(-0.001, 0.003, 0.020),
+}
+
+fn diagonal(x: F64, y: F64, z: F64) -> Mat3<F64> { Mat3.from_scale(vec3(x, y, z)) }
+
+fn released(tensor: Mat3<F64>, rate: Vec3<F64>) -> Body {
+  inertia = Inertia.of(tensor) else panic("the tensor is a real body's")
+  Body { inertia, rate, attitude: Attitude.from_angles(0.0, 0.0, 0.0) }
+}
+
+fn Body.run(edit self, moment: Vec3<F64>, steps: Int, seconds: F64) {
+  for i in 0..steps { @advance(moment, steady, F64(i) * seconds, seconds) }
+}
+
+fn Body.energy(self) -> F64 { @rate.dot(@inertia.tensor.apply(@rate)) / 2.0 }
+
+fn Body.momentum(self) -> Vec3<F64> { @attitude.rotation.rotate(@inertia.tensor.apply(@rate)) }
+
+test "only the inertia of a real body is accepted" {
+  expect Inertia.of(lopsided) is not none
+  expect Inertia.of(diagonal(0.00333, 0.00333, 0.00667)) is not none  // A flat plate, rounded.
+  expect Inertia.of(diagonal(1.0, 1.0, 2.1)) is none
+  expect Inertia.of(diagonal(1.0, 1.0, 0.0)) is none
+  expect Inertia.of(diagonal(-1.0, -1.0, -1.0)) is none
+
+  // The principal moments are 0.4, 1 and 1.6, which the diagonal doesn't show.
+  skewed = Mat3 { x: vec3(1.0, 0.6, 0.0), y: vec3(0.6, 1.0, 0.0), z: vec3(0.0, 0.0, 1.0) }
+  expect Inertia.of(skewed) is none
+}
+
+test "with the coils off, energy and momentum are kept, even over long steps" (
+  x: i8,
+  y: i8,
+  z: i8,
+) {
+  var body = released(lopsided, vec3(F64(x), F64(y), F64(z)) / 100.0)
+  energy = body.energy()
+  momentum = body.momentum()
+  body.run(coils_off, 50, 1.0)
+  expect (body.energy() - energy).abs() <= energy * 1e-6
+  expect (body.momentum() - momentum).length() <= momentum.length() * 1e-6
+}
+
+test "a symmetric top's rate circles its axis as the textbook says" {
+  var body = released(diagonal(2.0, 2.0, 1.0), vec3(0.1, 0.0, 0.4))
+  body.run(coils_off, 100, 0.1)
+  angle = (1.0 - 2.0) / 2.0 * 0.4 * 10.0
+  expect (body.rate - vec3(0.1 * angle.cos(), 0.1 * angle.sin(), 0.4)).length() < 1e-8
+}
+
+test "a magnet swings toward the field like a compass needle" {
+  var body = released(diagonal(0.01, 0.01, 0.01), vec3(0.0, 0.0, 0.0))
+  moment = vec3(0.2, 0.0, 0.0)
+  body.run(moment, 60, 1.0)
+
+  // The energy that it has gained is what the magnet has given up.
+  along_field = moment.dot(body.attitude.to_body(steady.at(60.0)))
+  expect along_field > 5e-6
+  expect (body.energy() - along_field).abs() < 1e-12
+}
+
+test "a step of over half a turn is refused" {
+  var body = released(lopsided, vec3(0.0, 3.2, 0.0))
+  expect body.run(coils_off, 1, 1.0) fails StepTooLong {}
+
+  body = released(lopsided, vec3(0.0, 0.0, 0.0))
+  expect body.run(vec3(1e6, 0.0, 0.0), 1, 1.0) fails StepTooLong {}
+}
