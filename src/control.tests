@@ -1,0 +1,30 @@
+import ./coils { Coils }
+
+const gains = Gains { damping: 5e4, pointing: 0.02 }
+const still = vec3(0.0, 0.0, 0.0)
+
+fn scaled(v: [i8; 3], scale: F64) -> Vec3<F64> { vec3(F64(v[0]), F64(v[1]), F64(v[2])) * scale }
+
+test "damping never adds energy in a steady field, however the coils saturate" (
+  spin: [i8; 3],
+  direction: [i8; 3],
+  strengths: [i8; 3],
+) {
+  rate = scaled(spin, 0.01)
+  field = scaled(direction, 1e-6)
+  var coils = Coils.off(scaled(strengths, 0.01).abs())
+  coils.drive(wanted_moment(:damping, gains, field, field.cross(rate)))
+  expect coils.command.cross(field).dot(rate) <= 1e-18
+}
+
+test "pointing turns +z toward the field, and then lets the coils rest" {
+  field = vec3(30e-6, 0.0, 0.0)
+  torque = wanted_moment(:pointing, gains, field, still).cross(field)
+  expect torque.cross(pointing_axis).dot(field) > 0.0
+  expect wanted_moment(:pointing, gains, vec3(0.0, 0.0, 30e-6), still).length() < 1e-15
+}
+
+test "pointing goes on damping" {
+  moment = wanted_moment(:pointing, gains, vec3(0.0, 0.0, 30e-6), vec3(1e-6, 0.0, 0.0))
+  expect (moment - vec3(-0.05, 0.0, 0.0)).length() < 1e-15
+}
