@@ -1,0 +1,73 @@
+// Decides the controller's mode from the total rate, which it's shown once in each step.
+import ./control { Mode }
+
+pub data Rule {
+  settle_below: F64,
+  hold_steps: Int,    // How long the rate has to stay below `settle_below` before pointing starts.
+  resume_above: F64,  // Pointing gives way to damping at once above this rate.
+} where hold_steps >= 0 and settle_below <= resume_above
+
+pub type Switch {
+  pub readonly rule: Rule,
+  pub readonly mode: Mode = :damping,
+  pub readonly times_entered: Size = 0,  // How often it has switched to pointing.
+  quiet_readings: Size = 0,  // How many of the latest rates in a row were below the threshold.
+  pub readonly rates: ProofOnly<List<F64>> = proof_only([]),
+}
+  // There's at most one switch to pointing for each crossing of the threshold.
+  claim @times_entered <= crossings(@rates, @rule.settle_below)
+
+  // While a hold is under way, its crossing hasn't been used.
+  claim if @mode is :damping and @quiet_readings > 0 {
+    @times_entered < crossings(@rates, @rule.settle_below)
+  }
+
+  claim ends_below(@rates, @quiet_readings, @rule.settle_below)
+  claim @quiet_readings == @rates.size
+    or not @rates[@rates.size - @quiet_readings - 1] < @rule.settle_below
+
+// Whether the last `count` rates are all below the threshold.
+pub spec fn ends_below(rates: [F64], count: Int, threshold: F64) -> Bool {
+  0 <= count <= rates.size and every i in rates.size - count..rates.size { rates[i] < threshold }
+}
+
+// How often the rate has come below the threshold. Starting below it counts as once.
+pub spec fn crossings(rates: [F64], threshold: F64) -> Int {
+  last = rates.last() else return 0
+  earlier = rates[..rates.size - 1]
+  was_below = earlier.last() is some(previous) and previous < threshold
+  crossings(earlier, threshold) + if last < threshold and not was_below { 1 } else { 0 }
+}
+
+pub fn Switch.new(rule: Rule) -> Switch {
+  claim identical(result.rule, rule) and result.mode is :damping and result.rates.size == 0
+
+  Switch { rule }
+}
+
+// Takes the next step's rate, and returns whether the mode changed.
+pub fn Switch.observe(edit self, rate: F64) -> Bool {
+  claim identical(@rule, old @rule) and identical(@rates, old @rates + [rate])
+  claim result == (@mode != old @mode)
+  claim @times_entered == old @times_entered + if result and @mode is :pointing { 1 } else { 0 }
+
+  // It switches as soon as the hold is over, and no sooner. A hold of n steps spans n + 1 readings.
+  claim if old @mode is :damping {
+    result == ends_below(@rates, @rule.hold_steps + 1, @rule.settle_below)
+  }
+
+  claim if old @mode is :pointing { result == (rate > @rule.resume_above) }
+
+  @rates = proof_only(@rates + [rate])
+  @quiet_readings = if rate < @rule.settle_below { @quiet_readings + 1 } else { 0 }
+  match @mode {
+    :damping if @quiet_readings > @rule.hold_steps => {
+      @mode = :pointing
+      @times_entered += 1
+    }
+    :pointing if rate > @rule.resume_above => @mode = :damping
+    else => return false
+  }
+
+  true
+}
