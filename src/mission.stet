@@ -1,0 +1,137 @@
+// Reads a mission file, checks it, and converts it to SI units.
+import json { Json }
+import vectors { Vec3, vec3 }
+import extra/space { Mat3 }
+import ./attitude { Attitude }
+import ./body { Body, Inertia }
+import ./coils { Coils }
+import ./control { Gains }
+import ./orbit { Dipole, Field, Orbit }
+import ./switching { Rule }
+import ./timing { Seconds, whole_steps }
+
+pub data Mission {
+  body: Body,
+  coils: Coils,
+  field: Field,
+  gains: Gains,
+  rule: Rule,
+  step: Step,
+  steps: Int,
+}
+
+// These limits are far beyond any satellite. They keep the arithmetic from overflowing.
+type Signed = F64 where -1e12 <= it <= 1e12, "must be from -1e12 to 1e12"
+type NonNegative = F64 where 0.0 <= it <= 1e12, "must be from 0 to 1e12"
+type Positive = F64 where 1e-12 <= it <= 1e12, "must be from 1e-12 to 1e12"
+type Span = Seconds where 0 <= it <= 1_000_000_000_000, "must be from 0 to 1e12"
+pub type Step = Seconds where 0 < it <= 1_000_000_000_000, "must be from 0.000001 to 1e12"
+type HalfTurn = F64 where 0.0 <= it <= 180.0, "must be from 0 to 180"
+
+data MissionFile is Json {
+  satellite: SatelliteSection,
+  orbit: OrbitSection,
+  field: FieldSection,
+  controller: ControllerSection,
+  step_s: Step,
+  duration_s: Step,
+}
+
+data SatelliteSection {
+  inertia_kg_m2: Tensor,
+  spin_deg_s: [Signed; 3],
+  roll_pitch_yaw_deg: [Signed; 3] = [0.0, 0.0, 0.0],
+  coil_saturation_a_m2: [NonNegative; 3],
+}
+
+data Tensor {
+  xx: Positive,
+  yy: Positive,
+  zz: Positive,
+  xy: Signed = 0.0,
+  xz: Signed = 0.0,
+  yz: Signed = 0.0,
+}
+
+data OrbitSection { altitude_km: Positive, inclination_deg: HalfTurn, start_deg: Signed = 0.0 }
+
+data FieldSection {
+  equator_microtesla: Positive,
+  tilt_deg: HalfTurn,
+  pole_longitude_deg: Signed = 0.0,
+}
+
+data ControllerSection {
+  damping_gain: NonNegative,
+  pointing_gain: NonNegative,
+  settle_below_deg_s: Positive,
+  hold_s: Span,
+  resume_above_deg_s: Positive,
+}
+
+pub table Problem     | message: LogLine {
+  unreal_inertia      | "no real body has this inertia: each principal moment must be above 0, and no more than the other two together"
+  thresholds_reversed | "resume_above_deg_s must be at least settle_below_deg_s"
+}
+
+pub fn parse(source: [u8]) -> Mission {
+  file = json.decode_strict<MissionFile>(source)
+  [x, y, z] = file.satellite.coil_saturation_a_m2
+  Mission {
+    body: file.satellite.body(),
+    coils: Coils.off(vec3(x, y, z)),
+    field: Field { orbit: file.orbit.to_si(), dipole: file.field.to_si() },
+    gains: file.controller.gains(),
+    rule: file.controller.rule(file.step_s),
+    step: file.step_s,
+    steps: whole_steps(file.duration_s, file.step_s),
+  }
+}
+
+fn radians(degrees: [Signed; 3]) -> Vec3<F64> {
+  vec3(degrees[0].to_radians(), degrees[1].to_radians(), degrees[2].to_radians())
+}
+
+fn SatelliteSection.body(self) -> Body {
+  inertia = Inertia.of(@inertia_kg_m2.matrix()) else fail Problem.unreal_inertia
+  angles = radians(@roll_pitch_yaw_deg)
+  attitude = Attitude.from_angles(angles.x, angles.y, angles.z)
+  Body { inertia, rate: radians(@spin_deg_s), attitude }
+}
+
+fn Tensor.matrix(self) -> Mat3<F64> {
+  Mat3 { x: vec3(@xx, @xy, @xz), y: vec3(@xy, @yy, @yz), z: vec3(@xz, @yz, @zz) }
+}
+
+fn OrbitSection.to_si(self) -> Orbit {
+  Orbit {
+    altitude: @altitude_km * 1e3,
+    inclination: @inclination_deg.to_radians(),
+    start: @start_deg.to_radians(),
+  }
+}
+
+fn FieldSection.to_si(self) -> Dipole {
+  Dipole {
+    strength: @equator_microtesla * 1e-6,
+    tilt: @tilt_deg.to_radians(),
+    pole_longitude: @pole_longitude_deg.to_radians(),
+  }
+}
+
+// The file's damping gain is for each microtesla a second.
+fn ControllerSection.gains(self) -> Gains {
+  Gains { damping: @damping_gain * 1e6, pointing: @pointing_gain }
+}
+
+fn ControllerSection.rule(self, step: Step) -> Rule {
+  // The hold is never cut short by being counted in steps.
+  claim if succeeds { result.hold_steps * step.units >= @hold_s.units }
+
+  if @resume_above_deg_s < @settle_below_deg_s { fail Problem.thresholds_reversed }
+  Rule {
+    settle_below: @settle_below_deg_s.to_radians(),
+    hold_steps: whole_steps(@hold_s, step),
+    resume_above: @resume_above_deg_s.to_radians(),
+  }
+}

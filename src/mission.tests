@@ -1,0 +1,59 @@
+import math { pi }
+import ./samples { cubesat }
+
+fn is_near(a: F64, b: F64) -> Bool { (a - b).abs() <= b.abs() * 1e-12 }
+
+fn refusal(from: Str, to: Str) -> Text {
+  _ = parse(cubesat([(from, to)])) catch e {
+    return match e {
+      json.Error(error) => "{error}"
+      Problem(problem) => problem.name
+    }
+  }
+
+  "accepted"
+}
+
+test "the example is converted to SI units and whole steps" {
+  mission = parse(cubesat())
+  expect (mission.body.rate - vec3(6.0, -4.0, 7.0) * (pi / 180.0)).length() < 1e-15
+  expect mission.coils.saturation == vec3(0.2, 0.2, 0.15)
+  expect is_near(mission.field.orbit.altitude, 500e3)
+  expect is_near(mission.field.orbit.inclination, 97.4 * pi / 180.0)
+  expect is_near(mission.field.dipole.strength, 29.7e-6)
+  expect is_near(mission.field.dipole.tilt, 9.2 * pi / 180.0)
+  expect is_near(mission.gains.damping, 1.2e5) and mission.gains.pointing == 0.02
+  expect is_near(mission.rule.settle_below, pi / 360.0)
+  expect is_near(mission.rule.resume_above, pi / 90.0)
+  expect mission.rule.hold_steps == 3000 and mission.steps == 72_000
+}
+
+test "the optional angles are read" {
+  mission = parse(cubesat([
+    (`"spin_deg_s"`, `"roll_pitch_yaw_deg": [0, 0, 90], "spin_deg_s"`),
+    (`"altitude_km"`, `"start_deg": 90, "altitude_km"`),
+    (`"tilt_deg"`, `"pole_longitude_deg": -180, "tilt_deg"`),
+  ]))
+
+  expect is_near(mission.body.attitude.to_body(vec3(0.0, 1.0, 0.0)).x, 1.0)
+  expect is_near(mission.field.orbit.start, pi / 2.0)
+  expect is_near(mission.field.dipole.pole_longitude, -pi)
+}
+
+test "a hold that isn't a whole number of steps is rounded up" {
+  expect parse(cubesat([(`"hold_s": 300`, `"hold_s": 0.21`)])).rule.hold_steps == 3
+  expect parse(cubesat([(`"hold_s": 300`, `"hold_s": 3e-1`)])).rule.hold_steps == 3
+}
+
+test "a bad value is refused by name" {
+  expect refusal(`"step_s": 0.1`, `"step_s": 0`) == `"step_s": must be from 0.000001 to 1e12`
+  expect refusal("0.15]", "-0.15]") == `"satellite.coil_saturation_a_m2[2]": must be from 0 to 1e12`
+  expect refusal("97.4", "197.4") == `"orbit.inclination_deg": must be from 0 to 180`
+  expect refusal("0.12", `"NaN"`) == `"controller.damping_gain": must be from 0 to 1e12`
+  expect refusal(`"tilt_deg"`, `"pole_longitude": 3, "tilt_deg"`)
+    .ends_with("isn't allowed here. Did you mean pole_longitude_deg?")
+  expect refusal("0.007", "0.07") == "unreal_inertia"
+  expect refusal("0.007", `0.007, "xy": 0.01`) == "unreal_inertia"
+  expect refusal(`above_deg_s": 2`, `above_deg_s": 0.4`) == "thresholds_reversed"
+  expect refusal(`above_deg_s": 2`, `above_deg_s": 0.5`) == "accepted"
+}
