@@ -1,0 +1,81 @@
+import ./samples { cubesat }
+
+const long_steps = (`"step_s": 0.1`, `"step_s": 1`)
+
+fn fly(changes: [(Str, Str)]) -> (Outcome, List<Sample>) {
+  var samples = List<Sample>()
+  outcome = run(mission.parse(cubesat(changes)), sample => samples.push(sample))
+  (outcome, samples)
+}
+
+// Works out the switches again from the recorded rates, for steps of 1 s.
+fn expected_changes(samples: [Sample], hold: Int, settle: F64, resume: F64) -> List<ModeChange> {
+  rates = samples.map(sample => sample.rate.length())
+  var changes = List<ModeChange>()
+  for i, sample in samples {
+    if changes.size % 2 == 1 {
+      if rates[i] > resume.to_radians() {
+        changes.push(ModeChange { time: sample.time, to: :damping })
+      }
+    } else if i >= hold and rates[i - hold..i + 1].all(rate => rate < settle.to_radians()) {
+      changes.push(ModeChange { time: sample.time, to: :pointing })
+    }
+  }
+
+  changes
+}
+
+test "the example stops tumbling, switches once, and ends up along the field" {
+  (outcome, samples) = fly([long_steps, ("7200", "14400")])
+  expect samples.size == 14_401 and samples[14_400].time == 14_400
+  expect outcome.changes.size == 1
+  expect outcome.changes == expected_changes(samples, 300, 0.5, 2.0)
+  expect outcome.final_rate.to_degrees() < 0.25
+  expect outcome.final_pointing_error.to_degrees() < 20.0
+}
+
+test "a pointing gain that stirs the tumble up again sends it back to damping" {
+  (outcome, samples) = fly([long_steps, ("0.02", "0.2"), (`above_deg_s": 2`, `above_deg_s": 0.5`)])
+  expect outcome.changes.size >= 3
+  expect outcome.changes == expected_changes(samples, 300, 0.5, 0.5)
+}
+
+test "the recorded commands reach each coil's saturation, and never pass it" {
+  (_, samples) = fly([long_steps, ("7200", "600")])
+  expect samples.map(sample => sample.command.x.abs()).max() == 0.2
+  expect samples.map(sample => sample.command.y.abs()).max() == 0.2
+  expect samples.map(sample => sample.command.z.abs()).max() == 0.15
+}
+
+// These have a ball spin about x, in a steady field of 30 microteslas along z.
+fn ball_rate_after_1000_s(gain: Str, saturation: Str) -> F64 {
+  (outcome, _) = fly([
+    (`"xx": 0.036, "yy": 0.033, "zz": 0.007`, `"xx": 0.03, "yy": 0.03, "zz": 0.03`),
+    ("[6, -4, 7]", "[10, 0, 0]"),
+    ("[0.2, 0.2, 0.15]", saturation),
+    (`500, "inclination_deg": 97.4`, `1e-9, "inclination_deg": 0`),
+    (`29.7, "tilt_deg": 9.2`, `30, "tilt_deg": 0`),
+    ("0.12", gain),
+    ("7200", "1000"),
+  ])
+
+  outcome.final_rate.to_degrees()
+}
+
+test "unsaturated, the rate decays with the time constant J / (k B²)" {
+  expected = 10.0 * (-1000.0 * 0.03e6 * 30e-6 * 30e-6 / 0.03).exp()
+  expect (ball_rate_after_1000_s("0.03", "[9, 9, 9]") - expected).abs() < 0.005
+}
+
+test "saturated, two coils brake with a mean torque of 4 m B / pi" {
+  expected = 10.0 - (4.0 * 0.05 * 30e-6 / 3.14159 / 0.03 * 1000.0).to_degrees()
+  expect (ball_rate_after_1000_s("1000", "[0.05, 0.05, 0.05]") - expected).abs() < 0.01
+}
+
+test "with dead coils, nothing slows it" {
+  expect (ball_rate_after_1000_s("0.03", "[0, 0, 0]") - 10.0).abs() < 1e-9
+}
+
+test "a spin that's too fast for the step stops the run" {
+  expect fly([long_steps, ("[6, -4, 7]", "[200, 0, 0]")]) fails TooFast { time: 0 }
+}
