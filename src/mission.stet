@@ -20,6 +20,8 @@ pub data Mission {
   steps: Int,
 }
 
+pub fn Mission.duration(self) -> Seconds { @step * @steps }
+
 // These limits are far beyond any satellite. They keep the arithmetic from overflowing.
 type Signed = F64 where -1e12 <= it <= 1e12, "must be from -1e12 to 1e12"
 type NonNegative = F64 where 0.0 <= it <= 1e12, "must be from 0 to 1e12"

@@ -1,0 +1,83 @@
+import server/scenarios { CommandResult, run_command }
+import ./samples { cubesat }
+
+const long_steps = (`"step_s": 0.1`, `"step_s": 1`)
+
+fn with_mission(changes: [(Str, Str)], scene: fn()) {
+  scenarios.run(main, autostart: false, files: [("sat.json", cubesat(changes))], scene)
+}
+
+// A separate model, which used rotation matrices, gave the same figures.
+test "it prints when the rates settle, and the switch one hold later" with scenarios {
+  with_mission([long_steps], () => {
+    expect run_command("sat.json") == CommandResult {
+      stdout: "Rates settled at 3750 s (62.5 min, 0.66 orbits).\n"
+        + "Switched to pointing at 4050 s.\n"
+        + "At 7200 s the rate is 0.150 deg/s, and +z is 1.1 deg from the field.\n",
+    }
+  })
+}
+
+test "a run that ends before the hold is over hasn't settled" with scenarios {
+  with_mission(
+    [("[6, -4, 7]", "[0, 0, 0.1]"), ("[0.2, 0.2, 0.15]", "[0, 0, 0]"), ("7200", "299.9")],
+    () => {
+      expect run_command("sat.json") == CommandResult {
+        stdout: "Rates did not settle in 299.9 s.\nAt 299.9 s the rate is 0.100 deg/s.\n",
+      }
+    },
+  )
+}
+
+test "a satellite that's released quiet has settled at 0 s" with scenarios {
+  with_mission(
+    [("[6, -4, 7]", "[0, 0, 0.1]"), ("[0.2, 0.2, 0.15]", "[0, 0, 0]"), ("7200", "300")],
+    () => {
+      expect run_command("sat.json").stdout.starts_with(
+        "Rates settled at 0 s (0.0 min, 0.00 orbits).\nSwitched to pointing at 300 s.\n"
+      )
+    },
+  )
+}
+
+test "it says so if the rates don't stay settled" with scenarios {
+  with_mission([long_steps, ("0.02", "0.2"), (`above_deg_s": 2`, `above_deg_s": 0.5`)], () => {
+    lines = run_command("sat.json").stdout.lines().map(line => Text(line))
+    expect lines[0].starts_with("Rates first settled at") and lines[0].ends_with("but rose again.")
+    expect lines[2].starts_with("Switched to damping at")
+  })
+}
+
+fn expect_refusal(changes: [(Str, Str)], message: Str) {
+  with_mission(changes, () => {
+    expect run_command("sat.json")
+      == CommandResult { exit_code: 2, stderr: "detumble: {message}\n" }
+  })
+}
+
+test "a bad mission exits with 2" with scenarios {
+  expect_refusal([("97.4", "-1")], `sat.json: "orbit.inclination_deg": must be from 0 to 180`)
+}
+
+test "reversed thresholds exit with 2" with scenarios {
+  expect_refusal(
+    [(`above_deg_s": 2`, `above_deg_s": 0.1`)],
+    `sat.json: resume_above_deg_s must be at least settle_below_deg_s`,
+  )
+}
+
+test "a step that's too long exits with 2" with scenarios {
+  expect_refusal(
+    [(`"step_s": 0.1`, `"step_s": 30`)],
+    "at 0 s, the satellite could turn over 180 deg in one step, so shorten step_s",
+  )
+}
+
+test "a missing file exits with 1" with scenarios {
+  with_mission([], () => {
+    expect run_command("other.json") == CommandResult {
+      exit_code: 1,
+      stderr: "detumble: \"other.json\": no such file or folder\n",
+    }
+  })
+}

@@ -1,0 +1,38 @@
+// The text that the command prints.
+import ./mission { Mission }
+import ./simulation { Outcome }
+import ./timing { Seconds, show }
+
+pub fn write(mission: Mission, outcome: Outcome) -> Text {
+  var text = "{headline(mission, outcome)}\n"
+  for change in outcome.changes {
+    text.add("Switched to {change.to.name} at {show(change.time)}.\n")
+  }
+
+  text.add(
+    "At {show(mission.duration())} the rate is {outcome.final_rate.to_degrees().to_fixed(3)} deg/s"
+  )
+  if outcome.changes.last() is some(change) and change.to is :pointing {
+    text.add(
+      ", and +z is {outcome.final_pointing_error.to_degrees().to_fixed(1)} deg from the field"
+    )
+  }
+
+  text + ".\n"
+}
+
+fn headline(mission: Mission, outcome: Outcome) -> Text {
+  first = outcome.changes.first() else return "Rates did not settle in {show(mission.duration())}."
+  settled = in_context(first.time - mission.step * mission.rule.hold_steps, mission)
+  if outcome.changes.size == 1 {
+    "Rates settled at {settled}."
+  } else {
+    "Rates first settled at {settled}, but rose again."
+  }
+}
+
+fn in_context(time: Seconds, mission: Mission) -> Text {
+  seconds = timing.to_float(time)
+  orbits = seconds / mission.field.orbit.period()
+  "{show(time)} ({(seconds / 60.0).to_fixed(1)} min, {orbits.to_fixed(2)} orbits)"
+}
