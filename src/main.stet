@@ -2,27 +2,38 @@ import cli
 import io
 import json
 import system
+import ./charts { Recording }
 import ./mission
 import ./report
 import ./simulation
 import ./timing
 
-// Simulates a satellite's magnetic detumbling, and prints when its rates settle.
+// Simulates a satellite's magnetic detumbling, prints when its rates settle, and plots the run.
 data Options {
   mission: cli.File,  // a JSON file that describes the satellite, its orbit and its controller
+  out: cli.File?,     // the folder for the plots, which is ./plots if this is left out
 }
 
-Options is cli.Cli { mission as "MISSION" }
+Options is cli.Cli { mission as "MISSION", out as "-o --out FOLDER" }
 
-fn detumble(mission_file: Path) {
+fn detumble(mission_file: Path, folder: Path) {
   plan = mission.parse(io.read(mission_file))
-  outcome = simulation.run(plan, _ => {})
+  var recording = Recording(plan)
+  outcome = simulation.run(plan, sample => recording.add(sample))
+
+  // This comes first, so that a long run's answer isn't lost if the plots can't be saved.
   io.write_stdout(report.write(plan, outcome))
+
+  io.make_folders(folder)
+  for chart in recording.charts(plan, outcome.changes) {
+    io.save("{folder}/{chart.file_name}", chart.plot.svg())
+  }
 }
 
 fn main() -> u8 {
   options = cli.read<Options>("detumble") catch e { return cli.report(e) }
-  detumble(options.mission.path()) catch e {
+  folder: Path = if options.out is some(out) { out.path() } else { "plots" }
+  detumble(options.mission.path(), folder) catch e {
     return match e {
       io.Error(error) => io.report(1, "detumble: {error}")
       json.Error(error) => io.report(2, "detumble: {options.mission}: {error}")

@@ -1,4 +1,4 @@
-import server/scenarios { CommandResult, run_command }
+import server/scenarios { CommandResult, read_file, run_command }
 import ./samples { cubesat }
 
 const long_steps = (`"step_s": 0.1`, `"step_s": 1`)
@@ -52,6 +52,7 @@ fn expect_refusal(changes: [(Str, Str)], message: Str) {
   with_mission(changes, () => {
     expect run_command("sat.json")
       == CommandResult { exit_code: 2, stderr: "detumble: {message}\n" }
+    expect read_file("plots/total_rate.svg") is none
   })
 }
 
@@ -79,5 +80,30 @@ test "a missing file exits with 1" with scenarios {
       exit_code: 1,
       stderr: "detumble: \"other.json\": no such file or folder\n",
     }
+  })
+}
+
+test "it saves three plots, which mark the switch" with scenarios {
+  (arguments, folder) = each(("sat.json", "plots"), ("sat.json -o runs/first", "runs/first"))
+  with_mission([long_steps], () => {
+    expect run_command(arguments).exit_code == 0
+    for name in ["body_rates", "total_rate", "coil_commands"] {
+      svg = read_file("{folder}/{name}.svg") else panic("{name}.svg is missing")
+      expect svg.count("class='mark'") == 1 and svg.contains(">pointing from 4050 s<")
+    }
+  })
+}
+
+test "a run that doesn't settle is plotted too, with no mark" with scenarios {
+  with_mission([("7200", "10")], () => {
+    expect run_command("sat.json").exit_code == 0
+    expect read_file("plots/total_rate.svg")?.count("class='mark'") == 0
+  })
+}
+
+test "if the plots can't be saved, it still prints the answer, and exits with 1" with scenarios {
+  with_mission([("7200", "10")], () => {
+    result = run_command("sat.json -o sat.json/plots")
+    expect result.exit_code == 1 and result.stdout.starts_with("Rates did not settle in 10 s.")
   })
 }

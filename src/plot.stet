@@ -103,7 +103,7 @@ fn draw_marks(time: Axis, marks: [Mark]) -> List<Html> {
 }
 
 // Where one panel is drawn, and at what scales.
-data Frame { time: Axis, values: Axis, top: F64, bottom: F64 }
+data Frame { time: read Axis, values: Axis, top: F64, bottom: F64 }
 
 fn Frame.y_at(self, value: F64) -> F64 {
   (@bottom - @values.fraction(value) * (@bottom - @top)).round_to(2)
