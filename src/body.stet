@@ -13,22 +13,27 @@ pub type Inertia { tensor: Mat3<F64>, inverse: Mat3<F64> }
 
 // Returns none if no real body has this tensor, which has to be symmetric.
 pub fn Inertia.of(tensor: Mat3<F64>) -> Inertia? {
+  if not is_positive_definite(tensor) { return none }
+  inverse = try tensor.inverse()
+
   // No principal moment is more than the other two together. A flat plate is right at that limit,
-  // so leave room for figures that were rounded.
-  trace = tensor.x.x + tensor.y.y + tensor.z.z
-  spare = Mat3.identity<F64>() * (trace * 0.502) - tensor
-  if not is_positive_definite(tensor) or not is_positive_definite(spare) { return none }
-  Inertia { tensor, inverse: try tensor.inverse() }
+  // so leave room for figures that were rounded. The room is a share of the smallest moment, which
+  // keeps the rate from turning faster than the body does, as `advance` assumes.
+  half_trace = (tensor.x.x + tensor.y.y + tensor.z.z) / 2.0
+  room = 0.01 / norm(inverse)
+  if not is_positive_definite(Mat3.identity<F64>() * (half_trace + room) - tensor) { return none }
+  Inertia { tensor, inverse }
 }
+
+// The Frobenius norm, which is at least the most that the matrix stretches any vector.
+fn norm(m: Mat3<F64>) -> F64 { vec3(m.x.length(), m.y.length(), m.z.length()).length() }
 
 fn is_positive_definite(m: Mat3<F64>) -> Bool {
   m.x.x > 0.0 and m.x.x * m.y.y > m.x.y * m.y.x and m.determinant() > 0.0
 }
 
 // Returns a bound on the angular acceleration from a torque of this size, in any direction.
-fn Inertia.max_acceleration(self, torque: F64) -> F64 {
-  torque * vec3(@inverse.x.length(), @inverse.y.length(), @inverse.z.length()).length()
-}
+fn Inertia.max_acceleration(self, torque: F64) -> F64 { torque * norm(@inverse) }
 
 // What the integrator combines. Here the attitude may be off unit length.
 data State { rate: Vec3<F64>, attitude: Vec4<F64> }

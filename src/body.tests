@@ -41,6 +41,11 @@ test "only the inertia of a real body is accepted" {
   expect Inertia.of(skewed) is none
 }
 
+test "a thin rod's long moments can't differ by more than its short one" {
+  expect Inertia.of(diagonal(1.0, 1.0, 1e-6)) is not none
+  expect Inertia.of(diagonal(1.0, 1.005, 1e-6)) is none
+}
+
 test "with the coils off, energy and momentum are kept, even over long steps" (
   x: i8,
   y: i8,

@@ -23,3 +23,48 @@ test "each plot shows its own quantity, in its own units, with the switch marked
     expect chart.plot.marks.map(each => (each.time, each.label)) == [(12.5, "pointing from 12.5 s")]
   }
 }
+
+// The ends of each range that a mission file allows, and a few numbers between them.
+table Amount | text: Str {
+  one        | "1"
+  least      | "1e-12"
+  tiny       | "0.000001"
+  small      | "0.03"
+  large      | "1000"
+  most       | "1e12"
+}
+
+table Pace | step: Str  | hold: Str | duration: Str {
+  finest   | "0.000001" | "0"       | "0.000005"
+  usual    | "0.1"      | "0.1"     | "0.5"
+  coarse   | "1000"     | "1e12"    | "1"
+  longest  | "1e12"     | "1e12"    | "1e12"
+}
+
+test "any mission is either refused or plotted in full" (n: [Amount; 13], pace: Pace) {
+  source = cubesat([
+    (`0.036, "yy": 0.033, "zz": 0.007`, "{n[0].text}, \"yy\": {n[0].text}, \"zz\": {n[1].text}"),
+    ("[6, -4, 7]", "[{n[2].text}, -{n[3].text}, {n[4].text}]"),
+    ("[0.2, 0.2, 0.15]", "[{n[5].text}, {n[6].text}, 0]"),
+    (`"altitude_km": 500`, "\"altitude_km\": {n[7].text}"),
+    ("29.7", n[8].text),
+    ("0.12", n[9].text),
+    ("0.02", n[10].text),
+    (`"settle_below_deg_s": 0.5`, "\"settle_below_deg_s\": {n[11].text}"),
+    (`"resume_above_deg_s": 2`, "\"resume_above_deg_s\": {n[12].text}"),
+    (`"hold_s": 300`, "\"hold_s\": {pace.hold}"),
+    (`"step_s": 0.1`, "\"step_s\": {pace.step}"),
+    ("7200", pace.duration),
+  ])
+
+  plan = mission.parse(source) catch mission.Problem(_) { return }
+  var recording = Recording(plan)
+  outcome = simulation.run(plan, sample => recording.add(sample)) catch simulation.TooFast(_) {
+    return
+  }
+
+  for chart in recording.charts(plan, outcome.changes) {
+    svg = chart.plot.svg()
+    expect not svg.contains("NaN") and not svg.contains("Infinity")
+  }
+}
