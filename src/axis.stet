@@ -2,7 +2,7 @@
 
 const max_intervals = 9.0
 
-// Plots start from zero, and one that's all zeros, or nearly, still needs some height.
+// A range that's narrower than this, such as a dead coil's, is drawn as flat on an axis up to 1.
 const min_span = 1e-12
 
 // The tick `n` stands for n × 10^exponent.
@@ -13,7 +13,7 @@ pub type Axis { low: F64, high: F64, exponent: Int, pub readonly ticks: List<Int
 pub fn Axis.new(low: F64, high: F64) -> Axis {
   require -1e100 <= low <= 0.0, 0.0 <= high <= 1e100
 
-  top = if high - low < min_span { low + min_span } else { high }
+  top = if high - low < min_span { 1.0 } else { high }
   (multiple, exponent) = round_spacing((top - low) / max_intervals)
   spacing = F64(multiple) * power_of_ten(exponent)
   first = (low / spacing).ceil().to_int(-20, 0) else panic("zero is only a few ticks away")
