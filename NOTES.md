@@ -18,3 +18,23 @@
 5. The tick labels on each axis are increasing and evenly spaced.
 6. Only the coils slow the satellite. Integration error never passes for detumbling.
 7. A plot never hides a peak, however long the run.
+
+## Other rules
+- The hold and the duration are rounded up to whole steps. Times have at most six decimal places.
+- A rate that equals the settle threshold isn't under it, and starts the hold again.
+- A satellite that's released under the threshold has settled at 0 s, if it then stays there for the
+  hold. That counts as one crossing.
+- If the controller goes back to damping, the first line gives the first settling and says that the
+  rates rose again. Every switch is listed and marked, and a crowded mark loses only its label.
+- The run always goes on for the whole duration.
+- The mode is chosen from the true total rate, and the coil commands from the magnetometer alone. The
+  first step has no earlier reading, so it doesn't damp.
+- Each coil is cut off at its own saturation, so a saturated command may change direction.
+- A run stops with exit code 2, and saves nothing, if the satellite could turn over 180° against the
+  field in one step. Shorter turns are integrated in substeps, so `step_s` is the controller's period
+  and needn't be small for accuracy.
+- An inertia that no real body has is refused, with room of up to 2% of the smallest principal moment
+  for rounded figures. So is an entry with an unknown name.
+- No number may be over 1e12 in size, and one that has to be positive may not be under 1e-12.
+- Every axis is linear and includes zero. A threshold or saturation line is drawn only if it's within
+  the curve's range. Plots replace any of the same names.
