@@ -5,9 +5,11 @@ import extra/space { Mat3 }
 import ./attitude { Attitude }
 import ./orbit { Field }
 
-// Runge-Kutta steps lose energy, which would look like damping. At this many radians each, a
-// million of them lose about a ten-thousandth.
+// The radians that the body may turn in one Runge-Kutta step.
 const max_substep_turn = 0.05
+
+// A step that turns the body by less than this loses less to drift than it does to rounding.
+const min_drifting_turn = 0.003
 
 pub type Inertia { tensor: Mat3<F64>, inverse: Mat3<F64> }
 
@@ -35,17 +37,59 @@ fn is_positive_definite(m: Mat3<F64>) -> Bool {
 // Returns a bound on the angular acceleration from a torque of this size, in any direction.
 fn Inertia.max_acceleration(self, torque: F64) -> F64 { torque * norm(@inverse) }
 
-// What the integrator combines. Here the attitude may be off unit length.
-data State { rate: Vec3<F64>, attitude: Vec4<F64> }
+// What only a torque can change: the energy, and half the square of the angular momentum.
+data Conserved { energy: F64, momentum: F64 }
+Conserved is vector
+
+// Runge-Kutta steps slowly wear a wobble down, which would look like damping. This returns the
+// rate that's nearest to `after`, of those that differ from `before` by just what the coils added.
+fn Inertia.without_drift(
+  self,
+  before: Vec3<F64>,
+  after: Vec3<F64>,
+  added: Conserved,
+  seconds: F64,
+) -> Vec3<F64> {
+  turn_squared = after.length_squared() * seconds * seconds
+  if turn_squared < min_drifting_turn * min_drifting_turn { return after }
+
+  change = @tensor.apply(after - before)
+  lost = added - Conserved {
+    energy: change.dot(after + before) / 2.0,
+    momentum: change.dot(@tensor.apply(after + before)) / 2.0,
+  }
+
+  // Restore the energy, and then the momentum, in a direction that leaves the energy alone. There's
+  // no such direction in a spin about a principal axis, but then there's no wobble either.
+  energy_slope = @tensor.apply(after)
+  momentum_slope = @tensor.apply(energy_slope)
+  uphill = energy_slope / energy_slope.length_squared()
+  across = momentum_slope - uphill * momentum_slope.dot(energy_slope)
+  var correction = uphill * lost.energy
+  if across.length_squared() > momentum_slope.length_squared() * 1e-10 {
+    correction += across
+      * ((lost.momentum - correction.dot(momentum_slope)) / across.length_squared())
+  }
+
+  // Drift is well under the sixth power of the turn. A larger correction is magnified rounding.
+  is_drift = correction.length_squared() <= after.length_squared() * turn_squared.powi(6)
+  if is_drift { after + correction } else { after }
+}
+
+// What the integrator combines. Here the attitude may be off unit length. `added` is the coils'
+// doing, since the step began.
+data State { rate: Vec3<F64>, attitude: Vec4<F64>, added: Conserved }
 State is vector
 
 // Euler's equations, and the quaternion's kinematics. `field` is in inertial axes.
 fn State.slope(self, inertia: Inertia, moment: Vec3<F64>, field: Vec3<F64>) -> State {
   torque = moment.cross(Attitude.renormalized(@attitude).to_body(field))
   spin = attitude.quaternion(Vec4.of(@rate, 0.0))
+  momentum = inertia.tensor.apply(@rate)
   State {
-    rate: inertia.inverse.apply(torque - @rate.cross(inertia.tensor.apply(@rate))),
+    rate: inertia.inverse.apply(torque - @rate.cross(momentum)),
     attitude: attitude.vector(attitude.quaternion(@attitude).times(spin)) / 2.0,
+    added: Conserved { energy: torque.dot(@rate), momentum: torque.dot(momentum) },
   }
 }
 
@@ -70,13 +114,14 @@ pub fn Body.advance(edit self, moment: Vec3<F64>, field: Field, time: F64, secon
 fn Body.runge_kutta(edit self, moment: Vec3<F64>, field: Field, time: F64, seconds: F64) {
   half = seconds / 2.0
   halfway_field = field.at(time + half)
-  start = State { rate: @rate, attitude: @attitude.parts() }
+  added = Conserved { energy: 0.0, momentum: 0.0 }
+  start = State { rate: @rate, attitude: @attitude.parts(), added }
   k1 = start.slope(@inertia, moment, field.at(time))
   k2 = (start + k1 * half).slope(@inertia, moment, halfway_field)
   k3 = (start + k2 * half).slope(@inertia, moment, halfway_field)
   k4 = (start + k3 * seconds).slope(@inertia, moment, field.at(time + seconds))
   end = start + (k1 + (k2 + k3) * 2.0 + k4) * (seconds / 6.0)
 
-  @rate = end.rate
+  @rate = @inertia.without_drift(@rate, end.rate, end.added, seconds)
   @attitude = Attitude.renormalized(end.attitude)
 }

@@ -1,3 +1,4 @@
+import arrays
 import ./orbit { Dipole, Orbit }
 
 // Along this orbit the field is a steady 30 microteslas, toward inertial +z.
@@ -57,6 +58,28 @@ test "with the coils off, energy and momentum are kept, even over long steps" (
   body.run(coils_off, 50, 1.0)
   expect (body.energy() - energy).abs() <= energy * 1e-6
   expect (body.momentum() - momentum).length() <= momentum.length() * 1e-6
+}
+
+type Side = Int where 1 <= it <= 100
+
+// A box that's `sides` long, and lies askew in the body's axes.
+fn box(sides: [Side; 3], skew: [i8; 3]) -> Mat3<F64> {
+  [a, b, c] = arrays.map(sides, side => F64(side * side) * 1e-6)
+  turn = Mat3.from_quat(Attitude.from_angles(F64(skew[0]), F64(skew[1]), F64(skew[2])).rotation)
+  turn.times(diagonal(b + c, a + c, a + b)).times(turn.transpose())
+}
+
+test "with the coils off, no shape of body loses more than rounding" (
+  sides: [Side; 3],
+  skew: [i8; 3],
+  spin: [i8; 3],
+) {
+  var body = released(box(sides, skew), vec3(F64(spin[0]), F64(spin[1]), F64(spin[2])) / 100.0)
+  energy = body.energy()
+  momentum = body.momentum().length()
+  body.run(coils_off, 20, 1.0)
+  expect (body.energy() - energy).abs() <= energy * 1e-11
+  expect (body.momentum().length() - momentum).abs() <= momentum * 1e-11
 }
 
 test "a symmetric top's rate circles its axis as the textbook says" {

@@ -79,3 +79,20 @@ test "with dead coils, nothing slows it" {
 test "a spin that's too fast for the step stops the run" {
   expect fly([long_steps, ("[6, -4, 7]", "[200, 0, 0]")]) fails TooFast { time: 0 }
 }
+
+// The Runge-Kutta steps used to wear this wobble down, until the run said that it had settled.
+test "with dead coils, a wobble that's just over the threshold never settles" {
+  inertia = each(`"xx": 0.01, "yy": 0.01, "zz": 0.02`, `"xx": 0.035, "yy": 0.035, "zz": 0.001`)
+  (outcome, _) = fly([
+    long_steps,
+    (`"xx": 0.036, "yy": 0.033, "zz": 0.007`, inertia),
+    ("[6, -4, 7]", "[60, 0, 80]"),
+    ("[0.2, 0.2, 0.15]", "[0, 0, 0]"),
+    (`below_deg_s": 0.5`, `below_deg_s": 99.999999`),
+    (`above_deg_s": 2`, `above_deg_s": 200`),
+    ("7200", "400"),
+  ])
+
+  expect outcome.changes.is_empty()
+  expect (outcome.final_rate.to_degrees() - 100.0).abs() < 1e-9
+}
