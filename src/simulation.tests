@@ -1,3 +1,5 @@
+import vectors { vec3 }
+import ./model { Entries }
 import ./samples { cubesat }
 
 const long_steps = (`"step_s": 0.1`, `"step_s": 1`)
@@ -95,4 +97,61 @@ test "with dead coils, a wobble that's just over the threshold never settles" {
 
   expect outcome.changes.is_empty()
   expect (outcome.final_rate.to_degrees() - 100.0).abs() < 1e-9
+}
+
+// Compares every step with the plain model's, and returns the switches.
+fn expect_as_modeled(entries: Entries) -> List<ModeChange> {
+  var samples = List<Sample>()
+  outcome = run(mission.parse(entries.file()), sample => samples.push(sample))
+  rows = entries.rows()
+  expect samples.size == rows.size
+
+  var changes = List<ModeChange>()
+  for i, row in rows {
+    sample = samples[i]
+    expect timing.to_float(sample.time) == F64(i) * entries.step
+    expect (sample.rate * 1.0.to_degrees() - row.rate).length() < 1e-4
+    expect (sample.command - row.command).length() < 1e-4
+    if row.is_pointing != (i > 0 and rows[i - 1].is_pointing) {
+      to: Mode = if row.is_pointing { :pointing } else { :damping }
+      changes.push(ModeChange { time: sample.time, to })
+    }
+  }
+
+  end = rows[rows.size - 1]
+  expect (outcome.final_rate.to_degrees() - end.rate.length()).abs() < 1e-4
+  expect (outcome.final_pointing_error.to_degrees() - end.off_field).abs() < 1e-3
+  expect outcome.changes == changes
+  changes
+}
+
+test "a mission that uses every entry runs as the plain model does, through both modes" {
+  expect expect_as_modeled(model.askew).size == 7
+}
+
+fn scaled(v: [i8; 3], scale: F64) -> Vec3<F64> { vec3(F64(v[0]), F64(v[1]), F64(v[2])) * scale }
+
+type HalfTurn = Int where 0 <= it <= 180
+
+test "any attitude, orbit and dipole start off as the plain model does" (
+  products: [i8; 3],
+  spin: [i8; 3],
+  angles: [i8; 3],
+  inclination: HalfTurn,
+  start: i16,
+  tilt: HalfTurn,
+  pole_longitude: i16,
+) {
+  _ = expect_as_modeled(Entries {
+    ..model.askew,
+    products: scaled(products, 2e-6),
+    spin: scaled(spin, 0.1),
+    roll_pitch_yaw: scaled(angles, 3.0),
+    inclination: F64(inclination),
+    start: F64(start),
+    tilt: F64(tilt),
+    pole_longitude: F64(pole_longitude),
+    hold: 0.5,
+    duration: 2.0,
+  })
 }
