@@ -1,4 +1,5 @@
 import server/scenarios { CommandResult, read_file, run_command }
+import ./model { Entries }
 import ./samples { cubesat }
 
 const long_steps = (`"step_s": 0.1`, `"step_s": 1`)
@@ -48,6 +49,40 @@ test "it says so if the rates don't stay settled" with scenarios {
   })
 }
 
+// Returns what it prints for a mission whose steps and switches the plain model confirms.
+fn askew_report(duration: F64) -> Text {
+  var printed = ""
+  source = Entries { ..model.askew, duration }.file()
+  scenarios.run(main, autostart: false, files: [("sat.json", source)], () => {
+    printed = run_command("sat.json").stdout
+  })
+
+  printed
+}
+
+test "a run that ends in damping gives its first settling, and no pointing angle" with scenarios {
+  expect askew_report(60.0) == """
+    Rates first settled at 38 s (0.6 min, 0.01 orbits), but rose again.
+    Switched to pointing at 42.5 s.
+    Switched to damping at 52 s.
+    At 60 s the rate is 2.640 deg/s.\n
+    """
+}
+
+test "a run that settles again still gives its first settling, and every switch" with scenarios {
+  expect askew_report(119.8) == """
+    Rates first settled at 38 s (0.6 min, 0.01 orbits), but rose again.
+    Switched to pointing at 42.5 s.
+    Switched to damping at 52 s.
+    Switched to pointing at 62.5 s.
+    Switched to damping at 75 s.
+    Switched to pointing at 83.5 s.
+    Switched to damping at 109 s.
+    Switched to pointing at 117 s.
+    At 120 s the rate is 2.479 deg/s, and +z is 47.6 deg from the field.\n
+    """
+}
+
 fn expect_refusal(changes: [(Str, Str)], message: Str) {
   with_mission(changes, () => {
     expect run_command("sat.json")
@@ -72,6 +107,13 @@ test "a step that's too long exits with 2" with scenarios {
     [(`"step_s": 0.1`, `"step_s": 30`)],
     "at 0 s, the satellite could turn over 180 deg in one step, so shorten step_s",
   )
+}
+
+test "a command line with no mission exits with 2" with scenarios {
+  with_mission([], () => {
+    result = run_command("-o plots")
+    expect result.exit_code == 2 and result.stdout == "" and result.stderr.contains("MISSION")
+  })
 }
 
 test "a missing file exits with 1" with scenarios {
