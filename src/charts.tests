@@ -1,4 +1,5 @@
 import vectors { vec3 }
+import ./drawing
 import ./samples { cubesat }
 
 test "each plot shows its own quantity, in its own units, with the switch marked" {
@@ -22,6 +23,36 @@ test "each plot shows its own quantity, in its own units, with the switch marked
     expect chart.plot.duration == 7200.0
     expect chart.plot.marks.map(each => (each.time, each.label)) == [(12.5, "pointing from 12.5 s")]
   }
+}
+
+// Records a steady x rate with one spike, and reads it back from the plot.
+fn expect_spike_shown(steps: Int, spike_step: Int, steady: F64, spike: F64) {
+  plan = Mission { ..mission.parse(cubesat()), steps }
+  var recording = Recording(plan), series = List<(F64, F64)>()
+  for step in 0..=steps {
+    value = if step == spike_step { spike } else { steady }
+    rate = vec3(value.to_radians(), 0.0, 0.0)
+    recording.add(Sample { time: plan.step * step, rate, command: vec3(0.0, 0.0, 0.0) })
+    series.push((F64(step) / 10.0, value))
+  }
+
+  drawing.read_plot(recording.charts(plan, [])[0].plot.svg()).expect_curve("x rate (deg/s)", series)
+}
+
+test "a spike of one step is drawn, on either side of the lengths where thinning changes" {
+  steps = each(1, 759, 760, 1519, 1520)
+  expect_spike_shown(steps, each(0, steps / 2, steps), 1.0, each(5.0, -5.0))
+}
+
+test "a spike of one step in a long run is drawn" {
+  expect_spike_shown(50_000, 31_234, -1.0, each(-5.0, 0.5))
+}
+
+type Exponent = Int where -11 <= it <= 9
+
+test "a spike of any size and sign is drawn" (steady: i8, spike: i8, exponent: Exponent) {
+  unit = 10.0.pow(F64(exponent))
+  expect_spike_shown(4, 2, F64(steady) * unit, F64(spike) * unit)
 }
 
 // The ends of each range that a mission file allows, and a few numbers between them.

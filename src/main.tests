@@ -1,4 +1,5 @@
 import server/scenarios { CommandResult, read_file, run_command }
+import ./drawing { Drawing }
 import ./model { Entries }
 import ./samples { cubesat }
 
@@ -133,6 +134,62 @@ test "it saves three plots, which mark the switch" with scenarios {
       svg = read_file("{folder}/{name}.svg") else panic("{name}.svg is missing")
       expect svg.count("class='mark'") == 1 and svg.contains(">pointing from 4050 s<")
     }
+  })
+}
+
+fn saved(name: Str) -> Drawing {
+  drawing.read_plot(read_file("plots/{name}.svg") else panic("{name}.svg is missing"))
+}
+
+// Runs the command, and compares each saved curve and mark with every step of the same mission.
+fn expect_plots_show_run(source: Str, also: fn()) {
+  var samples = List<simulation.Sample>()
+  outcome = simulation.run(mission.parse(source), sample => samples.push(sample))
+  series = samples.map(sample => (F64(sample.time.units) / 1e6, sample))
+  scenarios.run(main, autostart: false, files: [("sat.json", source)], () => {
+    expect run_command("sat.json").exit_code == 0
+    (rates, total, commands) = (saved("body_rates"), saved("total_rate"), saved("coil_commands"))
+    total.expect_curve(
+      "Total rate (deg/s)",
+      series.map(((time, sample)) => (time, sample.rate.length().to_degrees())),
+    )
+
+    for (i, name) in [(0, "x"), (1, "y"), (2, "z")] {
+      rates.expect_curve(
+        "{name} rate (deg/s)",
+        series.map(((time, sample)) => (time, sample.rate.component(i).to_degrees())),
+      )
+
+      commands.expect_curve(
+        "{name} coil (A·m²)",
+        series.map(((time, sample)) => (time, sample.command.component(i))),
+      )
+    }
+
+    for plot in [rates, total, commands] {
+      plot.expect_marks(outcome.changes.map(change => F64(change.time.units) / 1e6))
+    }
+
+    also()
+  })
+}
+
+test "a long run's plots keep every peak, and draw the limits where they are" with scenarios {
+  expect_plots_show_run(cubesat([long_steps]), () => {
+    saved("total_rate")
+      .expect_levels("Total rate (deg/s)", [("settle threshold", 0.5), ("resume threshold", 2.0)])
+
+    for (name, limit) in [("x", 0.2), ("y", 0.2), ("z", 0.15)] {
+      saved("coil_commands")
+        .expect_levels("{name} coil (A·m²)", [("−saturation", -limit), ("+saturation", limit)])
+    }
+  })
+}
+
+test "the plots of a run with many switches mark each at its time" with scenarios {
+  expect_plots_show_run(model.askew.file(), () => {
+    expect saved("total_rate").marks.size == 7
+    expect read_file("plots/total_rate.svg")?.contains(">pointing from 42.5 s<") == true
   })
 }
 
