@@ -18,7 +18,7 @@ pub data Mission {
   rule: Rule,
   step: Step,
   steps: Int,
-}
+} where steps > 0
 
 pub fn Mission.duration(self) -> Seconds { @step * @steps }
 

@@ -6,7 +6,7 @@ import ./body { Body }
 import ./coils
 import ./control { Mode }
 import ./mission { Mission }
-import ./switching { Switch }
+import ./switching { Switch, crossings, is_held, switch_steps }
 import ./timing { Seconds }
 
 // The state at the start of a step. `rate` is in radians a second.
@@ -18,6 +18,7 @@ pub data Outcome {
   changes: List<ModeChange>,
   final_rate: F64,
   final_pointing_error: F64,  // The angle between the pointing axis and the field.
+  rates: ProofOnly<List<F64>> = proof_only([]),  // The total rate at the start of each step.
 }
 
 // The step that starts at this time is too long for the spin that the satellite could reach in it.
@@ -29,6 +30,58 @@ pub fn run(mission: Mission, record: fn(Sample)) -> Outcome {
     coils.is_within(moment, mission.coils.saturation)
   }
 
+  // The outcome's rates are the satellite's: at release, and after each step in turn.
+  claim never uses Body.advance except [move]
+  claim before move(_, _, _, step) { step == move.calls.size }
+  claim before move(start, _, _, step) {
+    if step == 0 {
+      identical(start, mission.body)
+    } else {
+      every move(moved, _, _, earlier) returned _ {
+        if earlier == step - 1 { identical(moved, start) }
+      }
+    }
+  }
+
+  claim if succeeds {
+    move.calls.size == mission.steps and result.rates.size == mission.steps + 1
+  }
+
+  claim if succeeds { identical(result.rates[0], mission.body.rate.length()) }
+  claim if succeeds {
+    every move(moved, _, _, step) returned _ {
+      identical(result.rates[step + 1], moved.rate.length())
+    }
+  }
+
+  // It returns every switch that those rates call for, at its step's time, and no others.
+  claim if succeeds {
+    are_at_steps(result.changes, switch_steps(result.rates, mission.rule), mission.step)
+  }
+
+  // Pointing never starts until the rate has been below the threshold for the whole hold.
+  claim if succeeds {
+    every change in result.changes {
+      start = change.time.units / mission.step.units - mission.rule.hold_steps
+      if change.to is :pointing { is_held(result.rates, start, mission.rule) }
+    }
+  }
+
+  // It never ends unless the rate is out from under the threshold, so a new start is a new
+  // crossing.
+  claim if succeeds {
+    every change in result.changes {
+      rate = result.rates[change.time.units / mission.step.units]
+      if change.to is :damping { rate > mission.rule.settle_below }
+    }
+  }
+
+  // There's at most one switch to pointing for each crossing of the threshold.
+  claim if succeeds {
+    result.changes.count(change => change.to is :pointing)
+      <= crossings(result.rates, mission.rule.settle_below)
+  }
+
   var satellite = mission.body, torquers = mission.coils, switch = Switch(mission.rule)
   var changes = List<ModeChange>()
   step_length = timing.to_float(mission.step)
@@ -36,6 +89,30 @@ pub fn run(mission: Mission, record: fn(Sample)) -> Outcome {
   // With no earlier reading to compare with, the first step sees no change in the field.
   var reading = satellite.attitude.to_body(mission.field.at(0.0))
   for step in 0..=mission.steps {
+    invariant identical(switch.rule, mission.rule) and switch.rates.size == step
+    invariant move.calls.size == step
+    invariant every move(moved, _, _, at) returned _ {
+      if at == step - 1 { identical(moved, satellite) }
+    }
+
+    invariant if step == 0 {
+      identical(satellite, mission.body)
+    } else {
+      identical(switch.rates[0], mission.body.rate.length())
+    }
+
+    invariant every move(moved, _, _, at) returned _ {
+      0 <= at < step
+        and identical(
+          moved.rate.length(),
+          if at + 1 == step { satellite.rate.length() } else { switch.rates[at + 1] },
+        )
+    }
+
+    invariant are_at_steps(changes, switch_steps(switch.rates, mission.rule), mission.step)
+    invariant (switch.mode is :pointing) == (changes.size % 2 == 1)
+    invariant changes.count(change => change.to is :pointing) == switch.times_entered
+
     time = mission.step * step
     now = timing.to_float(time)
     previous_reading = reading
@@ -50,14 +127,38 @@ pub fn run(mission: Mission, record: fn(Sample)) -> Outcome {
     record(Sample { time, rate: satellite.rate, command: torquers.command })
     if step == mission.steps { break }
 
-    satellite.advance(torquers.command, mission.field, now, step_length) catch body.StepTooLong(_) {
-      fail TooFast { time }
-    }
+    move(edit satellite, mission, torquers.command, step)
   }
 
   Outcome {
     changes,
     final_rate: satellite.rate.length(),
     final_pointing_error: space.angle_between(control.pointing_axis, reading),
+    rates: switch.rates,
+  }
+}
+
+// Takes the satellite from the start of a step to its end.
+fn move(edit satellite: Body, mission: Mission, command: Vec3<F64>, step: Int) {
+  claim if succeeds { Body.advance.calls.size == 1 }
+  claim before Body.advance(start, _, _, _, _) { identical(start, old satellite) }
+  claim every Body.advance(moved, _, _, _, _) returned _ { identical(moved, satellite) }
+
+  time = mission.step * step
+  seconds = timing.to_float(mission.step)
+  satellite.advance(
+    command,
+    mission.field,
+    timing.to_float(time),
+    seconds,
+  ) catch body.StepTooLong(_) {
+    fail TooFast { time }
+  }
+}
+
+// Whether there's one change at each of these steps, first to pointing and then back and forth.
+pub spec fn are_at_steps(changes: [ModeChange], steps: [Int], step: Seconds) -> Bool {
+  changes.size == steps.size and every i, change in changes {
+    change.time.units == steps[i] * step.units and (change.to is :pointing) == (i % 2 == 0)
   }
 }

@@ -39,6 +39,36 @@ pub spec fn crossings(rates: [F64], threshold: F64) -> Int {
   crossings(earlier, threshold) + if last < threshold and not was_below { 1 } else { 0 }
 }
 
+// Whether the rate stays below the threshold for a whole hold, from the step `start` on.
+pub spec fn is_held(rates: [F64], start: Int, rule: Rule) -> Bool {
+  0 <= start < rates.size - rule.hold_steps
+    and every i in start..=start + rule.hold_steps { rates[i] < rule.settle_below }
+}
+
+// The steps at which the mode changes, given each step's rate. The first change is to pointing, and
+// they alternate from there.
+pub spec fn switch_steps(rates: [F64], rule: Rule) -> [Int] {
+  claim every step in result { 0 <= step < rates.size }
+  claim every i in 1..result.size { result[i - 1] < result[i] }
+  claim every i, step in result {
+    if i % 2 == 0 {
+      is_held(rates, step - rule.hold_steps, rule)
+    } else {
+      rates[step] > rule.resume_above
+    }
+  }
+
+  last = rates.last() else return []
+  earlier = switch_steps(rates[..rates.size - 1], rule)
+  is_due = if earlier.size % 2 == 0 {
+    ends_below(rates, rule.hold_steps + 1, rule.settle_below)
+  } else {
+    last > rule.resume_above
+  }
+
+  if is_due { earlier + [rates.size - 1] } else { earlier }
+}
+
 pub fn Switch.new(rule: Rule) -> Switch {
   claim identical(result.rule, rule) and result.mode is :damping and result.rates.size == 0
 
