@@ -1,9 +1,12 @@
 // The text that the command prints.
 import ./mission { Mission }
-import ./simulation { Outcome }
+import ./simulation { Outcome, has_every_switch }
+import ./switching { is_held }
 import ./timing { Seconds, show }
 
 pub fn write(mission: Mission, outcome: Outcome) -> Text {
+  proved require has_every_switch(outcome, mission)
+
   var text = "{headline(mission, outcome)}\n"
   for change in outcome.changes {
     text.add("Switched to {change.to.name} at {show(change.time)}.\n")
@@ -22,6 +25,18 @@ pub fn write(mission: Mission, outcome: Outcome) -> Text {
 }
 
 fn headline(mission: Mission, outcome: Outcome) -> Text {
+  proved require has_every_switch(outcome, mission)
+
+  // It gives a time only if the rates were held, and then it's the start of the first full hold.
+  claim (in_context called)
+    == any start in 0..outcome.rates.size { is_held(outcome.rates, start, mission.rule) }
+  claim before in_context(time, _) {
+    start = time.units / mission.step.units
+    time.units == start * mission.step.units
+      and is_held(outcome.rates, start, mission.rule)
+      and every earlier in 0..start { not is_held(outcome.rates, earlier, mission.rule) }
+  }
+
   first = outcome.changes.first() else return "Rates did not settle in {show(mission.duration())}."
   settled = in_context(first.time - mission.step * mission.rule.hold_steps, mission)
   if outcome.changes.size == 1 {

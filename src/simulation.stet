@@ -55,9 +55,7 @@ pub fn run(mission: Mission, record: fn(Sample)) -> Outcome {
   }
 
   // It returns every switch that those rates call for, at its step's time, and no others.
-  claim if succeeds {
-    are_at_steps(result.changes, switch_steps(result.rates, mission.rule), mission.step)
-  }
+  claim if succeeds { has_every_switch(result, mission) }
 
   // Pointing never starts until the rate has been below the threshold for the whole hold.
   claim if succeeds {
@@ -156,8 +154,12 @@ fn move(edit satellite: Body, mission: Mission, command: Vec3<F64>, step: Int) {
   }
 }
 
+pub spec fn has_every_switch(outcome: Outcome, mission: Mission) -> Bool {
+  are_at_steps(outcome.changes, switch_steps(outcome.rates, mission.rule), mission.step)
+}
+
 // Whether there's one change at each of these steps, first to pointing and then back and forth.
-pub spec fn are_at_steps(changes: [ModeChange], steps: [Int], step: Seconds) -> Bool {
+spec fn are_at_steps(changes: [ModeChange], steps: [Int], step: Seconds) -> Bool {
   changes.size == steps.size and every i, change in changes {
     change.time.units == steps[i] * step.units and (change.to is :pointing) == (i % 2 == 0)
   }

@@ -58,6 +58,11 @@ pub spec fn switch_steps(rates: [F64], rule: Rule) -> [Int] {
     }
   }
 
+  // The first switch ends the first full hold.
+  claim every start in 0..rates.size {
+    if is_held(rates, start, rule) { result.size > 0 and result[0] <= start + rule.hold_steps }
+  }
+
   last = rates.last() else return []
   earlier = switch_steps(rates[..rates.size - 1], rule)
   is_due = if earlier.size % 2 == 0 {
