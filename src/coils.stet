@@ -10,6 +10,18 @@ pub spec fn is_within(command: Vec3<F64>, saturation: Vec3<F64>) -> Bool {
     and command.z.abs() <= saturation.z
 }
 
+// Whether a coil gives what's wanted of it, or else all that it can in that direction.
+spec fn is_cut_off(command: F64, wanted: F64, saturation: F64) -> Bool {
+  command
+    == if wanted > saturation {
+      saturation
+    } else if wanted < -saturation {
+      -saturation
+    } else {
+      wanted
+    }
+}
+
 // A saturation of 0 stands for a coil that's missing or dead.
 pub fn Coils.off(saturation: Vec3<F64>) -> Coils {
   require saturation.x >= 0.0, saturation.y >= 0.0, saturation.z >= 0.0
@@ -23,6 +35,9 @@ pub fn Coils.drive(edit self, wanted: Vec3<F64>) {
   require not wanted.x.is_nan(), not wanted.y.is_nan(), not wanted.z.is_nan()
   claim identical(@saturation, old @saturation)
   claim if is_within(wanted, @saturation) { @command == wanted }
+  claim is_cut_off(@command.x, wanted.x, @saturation.x)
+    and is_cut_off(@command.y, wanted.y, @saturation.y)
+    and is_cut_off(@command.z, wanted.z, @saturation.z)
 
   @command = vec3(
     wanted.x.clamp(-@saturation.x, @saturation.x),

@@ -77,6 +77,10 @@ pub table Problem     | message: LogLine {
 }
 
 pub fn parse(source: [u8]) -> Mission {
+  claim if succeeds {
+    json.decode_strict<MissionFile>(source) returns file and keeps_limits(result, file)
+  }
+
   file = json.decode_strict<MissionFile>(source)
   [x, y, z] = file.satellite.coil_saturation_a_m2
   Mission {
@@ -88,6 +92,17 @@ pub fn parse(source: [u8]) -> Mission {
     step: file.step_s,
     steps: whole_steps(file.duration_s, file.step_s),
   }
+}
+
+// Whether the limits that a run is proved to keep are the ones in the file.
+spec fn keeps_limits(mission: Mission, file: MissionFile) -> Bool {
+  saturation = file.satellite.coil_saturation_a_m2
+  hold = mission.rule.hold_steps * file.step_s.units
+  mission.coils.saturation == vec3(saturation[0], saturation[1], saturation[2])
+    and mission.step == file.step_s
+    and hold - file.step_s.units < file.controller.hold_s.units <= hold
+    and identical(mission.rule.settle_below, file.controller.settle_below_deg_s.to_radians())
+    and identical(mission.rule.resume_above, file.controller.resume_above_deg_s.to_radians())
 }
 
 fn radians(degrees: [Signed; 3]) -> Vec3<F64> {
