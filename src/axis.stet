@@ -6,12 +6,20 @@ const max_intervals = 9.0
 const min_span = 1e-12
 
 // The tick `n` stands for n × 10^exponent.
-pub type Axis { low: F64, high: F64, exponent: Int, pub readonly ticks: List<Int> }
+pub type Axis {
+  pub readonly low: F64,
+  pub readonly high: F64,
+  exponent: Int,
+  pub readonly ticks: List<Int>,
+}
   claim every i in 1..@ticks.size { @ticks[i] > @ticks[i - 1] }
   claim every i in 1..@ticks.size { @ticks[i] - @ticks[i - 1] == @ticks[1] - @ticks[0] }
 
+pub spec fn Axis.covers(self, value: F64) -> Bool { @low <= value <= @high }
+
 pub fn Axis.new(low: F64, high: F64) -> Axis {
   require -1e100 <= low <= 0.0, 0.0 <= high <= 1e100
+  claim result.covers(low) and result.covers(high)
 
   top = if high - low < min_span { 1.0 } else { high }
   (multiple, exponent) = round_spacing((top - low) / max_intervals)

@@ -56,12 +56,21 @@ pub fn Plot.svg(self) -> Text {
 
 // Covers the curve and zero, with a margin.
 fn Panel.axis(self) -> Axis {
+  require @points.all(point => not point.value.is_nan())
+  claim result.covers(0.0)
+  claim every point in @points { result.covers(point.value) }
+
   var low = 0.0, high = 0.0
-  for point in @points {
+  for at, point in @points {
+    invariant low <= 0.0 <= high
+    invariant every seen in @points[..at] { low <= seen.value <= high }
+
     low = min(low, point.value)
     high = max(high, point.value)
   }
 
+  prove if low * 1.1 >= -1e100 { low * 1.1 <= low }
+  prove if high * 1.1 <= 1e100 { high * 1.1 >= high }
   Axis(low * 1.1, high * 1.1)
 }
 
