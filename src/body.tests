@@ -42,6 +42,11 @@ test "only the inertia of a real body is accepted" {
   expect Inertia.of(skewed) is none
 }
 
+test "rounded figures get room of about 2% of the smallest moment" {
+  expect Inertia.of(diagonal(1.0, 1.00019, 0.000187)) is not none
+  expect Inertia.of(diagonal(1.0, 1.00019, 0.000186)) is none
+}
+
 test "a thin rod's long moments can't differ by more than its short one" {
   expect Inertia.of(diagonal(1.0, 1.0, 1e-6)) is not none
   expect Inertia.of(diagonal(1.0, 1.005, 1e-6)) is none
@@ -82,6 +87,35 @@ test "with the coils off, no shape of body loses more than rounding" (
   expect (body.momentum().length() - momentum).abs() <= momentum * 1e-11
 }
 
+test "short steps don't drift either" {
+  var body = released(diagonal(0.01, 0.01, 0.02), vec3(0.6, 0.0, 0.8))
+  body.run(coils_off, 2000, each(0.002, 0.01, 0.03))
+  expect (body.rate.length() - 1.0).abs() < 1e-12
+}
+
+test "a coil that does less than the drift isn't taken for drift" {
+  start = released(lopsided, vec3(0.6, -0.5, 0.7))
+  moment = vec3(1e-5, 2e-5, -1e-5)
+  var body = copy start, finely = copy start
+  body.run(moment, 3, 1.0)
+  finely.run(moment, 3000, 0.001)
+
+  gained = finely.energy() - start.energy()
+  expect (body.energy() - finely.energy()).abs() < gained.abs() * 1e-4
+  pushed = finely.momentum().length() - start.momentum().length()
+  expect (body.momentum().length() - finely.momentum().length()).abs() < pushed.abs() * 1e-4
+}
+
+test "removing drift doesn't disturb a ball, or a spin that's nearly about a principal axis" {
+  tensor = box(each([10, 10, 10], [10, 10, 100], [10, 20, 30]), [0, 0, 0])
+  rate = vec3(each(0.0, 1e-5, 1e-3), 0.0, 1.0)
+  moment = vec3(each(0.0, 1e-3, 0.2), 0.0, 0.0)
+  var body = released(tensor, rate), finely = released(tensor, rate)
+  body.run(moment, 1, 1.0)
+  finely.run(moment, 500, 0.002)
+  expect (body.rate - finely.rate).length() < 1e-8
+}
+
 test "a symmetric top's rate circles its axis as the textbook says" {
   var body = released(diagonal(2.0, 2.0, 1.0), vec3(0.1, 0.0, 0.4))
   body.run(coils_off, 100, 0.1)
@@ -106,4 +140,13 @@ test "a step of over half a turn is refused" {
 
   body = released(lopsided, vec3(0.0, 0.0, 0.0))
   expect body.run(vec3(1e6, 0.0, 0.0), 1, 1.0) fails StepTooLong {}
+}
+
+test "the half turn counts the spin, what the coils could add, and the field's own turning" {
+  // The field turns by up to 0.0039 rad/s here, and 1 A·m² could add up to 0.0104 rad/s².
+  (spin, moment, seconds) = each((3.137, 0.0, 1.0), (0.0, 300.0, 1.0), (0.0, 0.0, 790.0))
+  start = released(diagonal(0.01, 0.01, 0.01), vec3(0.0, spin, 0.0))
+  var allowed = copy start, refused = copy start
+  expect allowed.run(vec3(moment, 0.0, 0.0), 1, seconds) succeeds
+  expect refused.run(vec3(moment, 0.0, 0.0), 1, seconds * 1.01) fails StepTooLong {}
 }

@@ -57,3 +57,17 @@ test "a bad value is refused by name" {
   expect refusal(`above_deg_s": 2`, `above_deg_s": 0.4`) == "thresholds_reversed"
   expect refusal(`above_deg_s": 2`, `above_deg_s": 0.5`) == "accepted"
 }
+
+test "a number is accepted at its limit, and refused past it" {
+  expect refusal("[6,", "[-1e12,") == "accepted" and refusal("[6,", "[1e12,") == "accepted"
+  expect refusal("[6,", each("[-1.1e12,", "[1.1e12,")).ends_with("must be from -1e12 to 1e12")
+  expect refusal("29.7", "1e-12") == "accepted" and refusal("29.7", "1e12") == "accepted"
+  expect refusal("29.7", each("9e-13", "1.1e12")).ends_with("must be from 1e-12 to 1e12")
+  expect refusal("0.12", "1.1e12").ends_with("must be from 0 to 1e12")
+}
+
+test "a hold that's negative or finer than a microsecond is refused, and not cut short" {
+  expect refusal("300", "-1") == `"controller.hold_s": must be from 0 to 1e12`
+  expect refusal("300", "0.1000004")
+    == `"controller.hold_s": must have at most 6 digits after the point`
+}

@@ -82,6 +82,28 @@ test "a spin that's too fast for the step stops the run" {
   expect fly([long_steps, ("[6, -4, 7]", "[200, 0, 0]")]) fails TooFast { time: 0 }
 }
 
+test "a run that's spun up until it's too fast stops at the step that it can't take" {
+  // With no damping, and readings this far apart, pointing overshoots by more each time.
+  entries = Entries {
+    ..model.askew,
+    pointing_gain: 0.2,
+    damping_gain: 0.0,
+    settle_below: 100.0,
+    resume_above: 100.0,
+    spin: vec3(0.0, 0.0, 0.0),
+    step: 20.0,
+    duration: 2000.0,
+  }
+
+  var latest: Seconds = 0
+  _ = run(mission.parse(entries.file()), sample => { latest = sample.time }) catch TooFast(stop) {
+    expect stop.time == latest and latest > 0
+    return
+  }
+
+  panic("the run went on")
+}
+
 // The Runge-Kutta steps used to wear this wobble down, until the run said that it had settled.
 test "with dead coils, a wobble that's just over the threshold never settles" {
   inertia = each(`"xx": 0.01, "yy": 0.01, "zz": 0.02`, `"xx": 0.035, "yy": 0.035, "zz": 0.001`)
