@@ -7,6 +7,7 @@ expect labels(0.0, 7200.0) == "0 1000 2000 3000 4000 5000 6000 7000"
 expect labels(-0.21, 0.21) == "-0.20 -0.15 -0.10 -0.05 0 0.05 0.10 0.15 0.20"
 expect labels(-11.0, 0.0) == "-10 -8 -6 -4 -2 0"
 expect labels(0.0, 2.1e-7) == "0 5e-8 10e-8 15e-8 20e-8"
+expect labels(0.0, 2.1e7) == "0 5e6 10e6 15e6 20e6"
 expect labels(0.0, 0.0) == "0 0.2 0.4 0.6 0.8 1.0"
 
 type Exponent = Int where -20 <= it <= 20

@@ -25,6 +25,16 @@ test "each plot shows its own quantity, in its own units, with the switch marked
   }
 }
 
+test "each plot has its title, and the two kinds of switch look different" {
+  plan = mission.parse(cubesat())
+  changes = [ModeChange { time: 10, to: :pointing }, ModeChange { time: 20, to: :damping }]
+  charts = Recording(plan).charts(plan, changes)
+  expect charts.map(chart => chart.plot.title).join(", ") == "Body rates, Total rate, Coil commands"
+
+  marks = charts[0].plot.marks
+  expect marks[1].label == "damping from 20 s" and marks[1].color != marks[0].color
+}
+
 // Records a steady x rate with one spike, and reads it back from the plot.
 fn expect_spike_shown(steps: Int, spike_step: Int, steady: F64, spike: F64) {
   plan = Mission { ..mission.parse(cubesat()), steps }

@@ -1,4 +1,4 @@
-import server/scenarios { CommandResult, read_file, run_command }
+import server/scenarios { CommandResult, read_file, run_command, write_file }
 import ./drawing { Drawing }
 import ./model { Entries }
 import ./samples { cubesat }
@@ -197,6 +197,15 @@ test "a run that doesn't settle is plotted too, with no mark" with scenarios {
   with_mission([("7200", "10")], () => {
     expect run_command("sat.json").exit_code == 0
     expect read_file("plots/total_rate.svg")?.count("class='mark'") == 0
+  })
+}
+
+test "a new run replaces the last one's plots" with scenarios {
+  with_mission([("7200", "10")], () => {
+    expect run_command("sat.json").exit_code == 0
+    write_file("sat.json", model.askew.file())
+    expect run_command("sat.json").exit_code == 0
+    for name in ["body_rates", "total_rate", "coil_commands"] { expect saved(name).marks.size == 7 }
   })
 }
 

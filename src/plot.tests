@@ -14,10 +14,17 @@ test "the curve lines up with the tick labels" {
   expect svg.contains("x='84' y='550'>0</text>") and svg.contains("x='844' y='550'>100</text>")
 }
 
+test "the curve is drawn in its color, over a grid that lines up with the labels" {
+  svg = drawn()
+  expect svg.contains("fill='none' stroke='blue'")
+  expect svg.contains(`d="M84 72V532M236 72V532`) and svg.contains(`M84 113.82H844"`)
+}
+
 test "a level is drawn only if it's in the curve's range" {
   svg = drawn([Level { value: 5.5, label: "near" }, Level { value: 50.0, label: "far" }])
   expect svg.contains(`d="M84 302H844"`) and svg.contains(">near<")
   expect svg.count(`class="level"`) == 1 and not svg.contains(">far<")
+  expect not drawn([Level { value: -1.0, label: "below" }]).contains(">below<")
 }
 
 test "two levels at one height keep their labels apart" {
@@ -29,4 +36,5 @@ test "every mark has a line at its time, and a label if there's room" {
   svg = drawn(marks: [mark(0.0, "first"), mark(1.0, "crowded"), mark(50.0, "third")])
   expect svg.count("class='mark'") == 3 and svg.contains("class='mark' d='M464 ")
   expect svg.contains(">first<") and not svg.contains(">crowded<") and svg.contains(">third<")
+  expect svg.contains("<text x='464' y='60' text-anchor='middle' fill='green'>third<")
 }
