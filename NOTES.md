@@ -20,7 +20,7 @@
 7. A plot never hides a peak, however long the run.
 
 ## Other rules
-- The hold and the duration are rounded up to whole steps. Times have at most six decimal places.
+- The hold and the duration are rounded up to whole steps. A time with over six decimal places is refused.
 - A rate that equals the settle threshold isn't under it, and starts the hold again.
 - A satellite that's released under the threshold has settled at 0 s, if it then stays there for the
   hold. That counts as one crossing.
@@ -38,3 +38,5 @@
 - No number may be over 1e12 in size, and one that has to be positive may not be under 1e-12.
 - Every axis is linear and includes zero. A threshold or saturation line is drawn only if it's within
   the curve's range. Plots replace any of the same names.
+- A curve that stays within about 1e-12 of zero, such as a dead coil's, is drawn flat on an axis from
+  0 to 1.

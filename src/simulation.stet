@@ -30,7 +30,7 @@ pub fn run(mission: Mission, record: fn(Sample)) -> Outcome {
     coils.is_within(moment, mission.coils.saturation)
   }
 
-  // The outcome's rates are the satellite's: at release, and after each step in turn.
+  // The satellite takes each step in turn, from where the last one left it.
   claim never uses Body.advance except [move]
   claim before move(_, _, _, step) { step == move.calls.size }
   claim before move(start, _, _, step) {
@@ -43,6 +43,7 @@ pub fn run(mission: Mission, record: fn(Sample)) -> Outcome {
     }
   }
 
+  // The outcome's rates are the satellite's: at release, and after each of those steps.
   claim if succeeds {
     move.calls.size == mission.steps and result.rates.size == mission.steps + 1
   }
