@@ -1,4 +1,3 @@
-import arrays
 import ./orbit { Dipole, Orbit }
 
 // Along this orbit the field is a steady 30 microteslas, toward inertial +z.
@@ -69,7 +68,8 @@ type Side = Int where 1 <= it <= 100
 
 // A box that's `sides` long, and lies askew in the body's axes.
 fn box(sides: [Side; 3], skew: [i8; 3]) -> Mat3<F64> {
-  [a, b, c] = arrays.map(sides, side => F64(side * side) * 1e-6)
+  squares = sides.map(side => F64(side * side) * 1e-6)
+  (a, b, c) = (squares[0], squares[1], squares[2])
   turn = Mat3.from_quat(Attitude.from_angles(F64(skew[0]), F64(skew[1]), F64(skew[2])).rotation)
   turn.times(diagonal(b + c, a + c, a + b)).times(turn.transpose())
 }
