@@ -42,6 +42,24 @@ test "a satellite that's released quiet has settled at 0 s" with scenarios {
   )
 }
 
+test "a satellite that coasts at just the threshold hasn't settled" with scenarios {
+  (spin, rate) = each(("[1, 2, 2]", "3"), ("[2, 3, 6]", "7"))
+  with_mission(
+    [
+      (`0.036, "yy": 0.033`, `0.035, "yy": 0.035`),
+      ("[6, -4, 7]", spin),
+      ("[0.2, 0.2, 0.15]", "[0, 0, 0]"),
+      (`below_deg_s": 0.5`, "below_deg_s\": {rate}"),
+      (`above_deg_s": 2`, `above_deg_s": 10`),
+      ("7200", "400"),
+    ],
+    () => {
+      expect run_command("sat.json").stdout
+        == "Rates did not settle in 400 s.\nAt 400 s the rate is {rate}.000 deg/s.\n"
+    },
+  )
+}
+
 test "it says so if the rates don't stay settled" with scenarios {
   with_mission([long_steps, ("0.02", "0.2"), (`above_deg_s": 2`, `above_deg_s": 0.5`)], () => {
     lines = run_command("sat.json").stdout.lines().map(line => Text(line))
