@@ -121,6 +121,41 @@ test "with dead coils, a wobble that's just over the threshold never settles" {
   expect (outcome.final_rate.to_degrees() - 100.0).abs() < 1e-9
 }
 
+// Returns three whole numbers, and their length, which is whole too.
+fn spin_of_whole_length(m: Int, n: Int, p: Int, q: Int) -> ([Int; 3], Int) {
+  spin = [m * m + n * n - p * p - q * q, 2 * (m * q + n * p), 2 * (n * q - m * p)]
+  (spin, m * m + n * n + p * p + q * q)
+}
+
+type Root = Int where 1 <= it <= 15
+type Places = Int where 0 <= it <= 4
+
+test "a coasting satellite settles only if its rate is really under the threshold" (
+  roots: [Root; 4],
+  places: Places,
+) {
+  ([x, y, z], rate) = spin_of_whole_length(roots[0], roots[1], roots[2], roots[3])
+
+  // The threshold is this many hundred-millionths of the rate. A symmetric body keeps its rate.
+  share = each(99_999_999, 100_000_000, 100_000_001)
+  threshold = "{rate * share}e-{places + 8}"
+  (outcome, _) = fly([
+    (`0.036, "yy": 0.033`, `0.035, "yy": 0.035`),
+    ("7200", "5"),
+    ("300", "0"),
+    ("[0.2, 0.2, 0.15]", "[0, 0, 0]"),
+    ("[6, -4, 7]", "[{x}e-{places}, {y}e-{places}, {z}e-{places}]"),
+    (`below_deg_s": 0.5`, "below_deg_s\": {threshold}"),
+    (`above_deg_s": 2`, "above_deg_s\": {threshold}"),
+  ])
+
+  if share > 100_000_000 {
+    expect outcome.changes == [ModeChange { time: 0, to: :pointing }]
+  } else {
+    expect outcome.changes.is_empty()
+  }
+}
+
 // Compares every step with the plain model's, and returns the switches.
 fn expect_as_modeled(entries: Entries) -> List<ModeChange> {
   var samples = List<Sample>()
