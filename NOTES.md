@@ -21,7 +21,8 @@
 
 ## Other rules
 - The hold and the duration are rounded up to whole steps. A time with over six decimal places is refused.
-- A rate that equals the settle threshold isn't under it, and starts the hold again.
+- A rate that equals the settle threshold isn't under it, and starts the hold again. A rate within a
+  billionth of that threshold counts as equal.
 - A satellite that's released under the threshold has settled at 0 s, if it then stays there for the
   hold. That counts as one crossing.
 - If the controller goes back to damping, the first line gives the first settling and says that the

@@ -17,7 +17,8 @@ test "each plot shows its own quantity, in its own units, with the switch marked
   expect shown[0] == "body_rates.svg: x rate (deg/s) 2, y rate (deg/s) -3, z rate (deg/s) 6"
   expect shown[1] == "total_rate.svg: Total rate (deg/s) 7"
   expect shown[2] == "coil_commands.svg: x coil (A·m²) 0.1, y coil (A·m²) -0.2, z coil (A·m²) 0.05"
-  expect charts[1].plot.panels[0].levels.map(level => level.value.round_to(9)) == [0.5, 2.0]
+  expect charts[1].plot.panels[0].levels.map(level => level.value.round_to(12))
+    == [0.499_999_999_5, 2.0]
   expect charts[2].plot.panels[2].levels.map(level => level.value) == [-0.15, 0.15]
   for chart in charts {
     expect chart.plot.duration == 7200.0

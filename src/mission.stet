@@ -22,6 +22,10 @@ pub data Mission {
 
 pub fn Mission.duration(self) -> Seconds { @step * @steps }
 
+// Rounding can put a rate that equals the settle threshold just under it. So a rate has to be under
+// by this share of the threshold, which is far more than rounding and far less than a gyro sees.
+const tie_margin = 1e-9
+
 // These limits are far beyond any satellite. They keep the arithmetic from overflowing.
 type Signed = F64 where -1e12 <= it <= 1e12, "must be from -1e12 to 1e12"
 type NonNegative = F64 where 0.0 <= it <= 1e12, "must be from 0 to 1e12"
@@ -98,10 +102,11 @@ pub fn parse(source: [u8]) -> Mission {
 spec fn keeps_limits(mission: Mission, file: MissionFile) -> Bool {
   saturation = file.satellite.coil_saturation_a_m2
   hold = mission.rule.hold_steps * file.step_s.units
+  settle_below = file.controller.settle_below_deg_s.to_radians()
   mission.coils.saturation == vec3(saturation[0], saturation[1], saturation[2])
     and mission.step == file.step_s
     and hold - file.step_s.units < file.controller.hold_s.units <= hold
-    and identical(mission.rule.settle_below, file.controller.settle_below_deg_s.to_radians())
+    and identical(mission.rule.settle_below, settle_below * 0.999_999_999)
     and identical(mission.rule.resume_above, file.controller.resume_above_deg_s.to_radians())
 }
 
@@ -147,7 +152,7 @@ fn ControllerSection.rule(self, step: Step) -> Rule {
 
   if @resume_above_deg_s < @settle_below_deg_s { fail Problem.thresholds_reversed }
   Rule {
-    settle_below: @settle_below_deg_s.to_radians(),
+    settle_below: @settle_below_deg_s.to_radians() * (1.0 - tie_margin),
     hold_steps: whole_steps(@hold_s, step),
     resume_above: @resume_above_deg_s.to_radians(),
   }

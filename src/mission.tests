@@ -23,7 +23,7 @@ test "the example is converted to SI units and whole steps" {
   expect is_near(mission.field.dipole.strength, 29.7e-6)
   expect is_near(mission.field.dipole.tilt, 9.2 * pi / 180.0)
   expect is_near(mission.gains.damping, 1.2e5) and mission.gains.pointing == 0.02
-  expect is_near(mission.rule.settle_below, pi / 360.0)
+  expect is_near(mission.rule.settle_below, pi / 360.0 * 0.999_999_999)
   expect is_near(mission.rule.resume_above, pi / 90.0)
   expect mission.rule.hold_steps == 3000 and mission.steps == 72_000
 }

@@ -63,6 +63,6 @@ dead["satellite"] = {
     "spin_deg_s": [30, 40, 120],
     "coil_saturation_a_m2": [0, 0, 0],
 }
-dead["controller"].update(settle_below_deg_s=129.999999, resume_above_deg_s=200)
+dead["controller"].update(settle_below_deg_s=130, resume_above_deg_s=200)
 printed = run({**dead, "step_s": 1, "duration_s": 86_400})
 assert printed.startswith("Rates did not settle") and final_rate(printed) == 130, printed
