@@ -211,6 +211,17 @@ test "the plots of a run with many switches mark each at its time" with scenario
   })
 }
 
+test "a crowd of switches isn't painted over the rate that caused them" with scenarios {
+  with_mission(
+    [long_steps, ("0.02", "0.2"), ("300", "10"), (`above_deg_s": 2`, `above_deg_s": 0.5`)],
+    () => {
+      expect run_command("sat.json").stdout.count("Switched") > 100
+      svg = read_file("plots/total_rate.svg") else panic("total_rate.svg is missing")
+      expect svg.cut_text("<polyline").1?.count("class='mark'") == 0
+    },
+  )
+}
+
 test "a run that doesn't settle is plotted too, with no mark" with scenarios {
   with_mission([("7200", "10")], () => {
     expect run_command("sat.json").exit_code == 0
