@@ -31,12 +31,19 @@ pub data Mark { x: F64, top: F64, bottom: F64 }
 
 pub data Drawing { time: Scale, panels: List<Panel>, marks: List<Mark> }
 
-// This expects the ticks to be in order, and the panels to be apart and inside the picture.
+// This expects the ticks to be in order, the panels to be apart and inside the picture, and nothing
+// to be painted over a curve.
 pub fn read_plot(svg: Str) -> Drawing {
   time = read_scale(between(svg, `<g class="ticks" text-anchor="middle">`, "</g>"), "x")
   expect time.last.place > time.first.place
 
-  panels = after_each(svg, "<rect x=").map(source => read_panel(" x={source}"))
+  // Later elements cover earlier ones, so only curves may follow the first curve.
+  curves = after_each(svg.trim_suffix("</svg>\n"), "<polyline")
+  for curve in curves { expect not curve.contains("<") }
+
+  frames = after_each(svg, "<rect x=")
+  expect curves.size == frames.size
+  panels = List.filled_by(frames.size, i => read_panel(" x={frames[i]}", curves[i]))
   expect between(svg, `viewBox="`, `"`)
     == "0 0 {between(svg, ` width="`, `"`)} {between(svg, ` height="`, `"`)}"
   var free_from = 0.0
@@ -55,12 +62,12 @@ pub fn read_plot(svg: Str) -> Drawing {
   Drawing { time, panels, marks }
 }
 
-fn read_panel(source: Str) -> Panel {
+fn read_panel(source: Str, polyline: Str) -> Panel {
   top_left = Spot { x: size(source, "x"), y: size(source, "y") }
   values = read_scale(between(source, `<g class="ticks" text-anchor="end">`, "</g>"), "y")
   expect values.last.place < values.first.place
 
-  curve = between(source, "<polyline points='", "'").split(' ').map(pair => {
+  curve = between(polyline, "points='", "'").split(' ').map(pair => {
     (x, y) = pair.cut(',')
     Spot { x: number(x), y: number(y else "") }
   })
