@@ -31,7 +31,7 @@ pub data Plot { title: Text, duration: F64, panels: List<Panel>, marks: List<Mar
 pub fn Plot.svg(self) -> Text {
   time = Axis(0.0, @duration)
   pitch = panels_height / F64(@panels.size)
-  var parts = List<Html>()
+  var backgrounds = List<Html>(), curves = List<Html>()
   for i, panel in @panels {
     panel_top = top + F64(i) * pitch
     frame = Frame {
@@ -41,15 +41,17 @@ pub fn Plot.svg(self) -> Text {
       bottom: panel_top + pitch - panel_gap,
     }
 
-    parts.append([frame.grid(panel.label), frame.curve(panel), frame.levels(panel.levels)])
+    backgrounds.append([frame.grid(panel.label), frame.levels(panel.levels)])
+    curves.push(frame.curve(panel))
   }
 
+  // The curves go on top, so that nothing hides a peak.
   image: Html = """
     <svg xmlns="http://www.w3.org/2000/svg" width="{width}" height="{height}" viewBox="0 0 {width} {height}" font-family="sans-serif" font-size="12" fill="#333">
     <title>{@title}</title>
     <rect width="{width}" height="{height}" fill="white"/>
     <text x="{left}" y="32" font-size="18" font-weight="bold">{@title}</text>
-    {parts}{time_labels(time)}{draw_marks(time, @marks)}</svg>
+    {backgrounds}{time_labels(time)}{draw_marks(time, @marks)}{curves}</svg>
     """
   image.xml() + "\n"
 }
@@ -93,22 +95,23 @@ fn time_labels(time: Axis) -> Html {
 }
 
 // A mark goes without its label if that would run into the one before.
-fn draw_marks(time: Axis, marks: [Mark]) -> List<Html> {
-  var parts = List<Html>(), free_from = -F64.infinity()
+fn draw_marks(time: Axis, marks: [Mark]) -> Html {
+  var lines = List<Html>(), labels = List<Html>(), free_from = -F64.infinity()
   for mark in marks {
     x = x_at(time, mark.time)
-    parts.push(
+    lines.push(
       "<path class='mark' d='M{x} {top - 6.0}V{bottom}' stroke='{mark.color}' stroke-width='1.5' stroke-dasharray='7 3'/>\n"
     )
     half_width = F64(mark.label.size) * char_width / 2.0
     if x - half_width < free_from { continue }
-    parts.push(
+    labels.push(
       "<text x='{x}' y='{top - 12.0}' text-anchor='middle' fill='{mark.color}'>{mark.label}</text>\n"
     )
     free_from = x + half_width
   }
 
-  parts
+  // The lines are faded as one, so that a curve stands out however many of them overlap.
+  "<g opacity='0.4'>{lines}</g>\n{labels}"
 }
 
 // Where one panel is drawn, and at what scales.

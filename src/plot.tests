@@ -38,3 +38,10 @@ test "every mark has a line at its time, and a label if there's room" {
   expect svg.contains(">first<") and not svg.contains(">crowded<") and svg.contains(">third<")
   expect svg.contains("<text x='464' y='60' text-anchor='middle' fill='green'>third<")
 }
+
+test "the marks' lines are faded together, and their labels aren't" {
+  svg = drawn(marks: [mark(10.0, "first"), mark(10.1, "crowded")])
+  (_, some(rest)) = svg.cut_text("<g opacity='0.4'>") else panic("nothing is faded")
+  faded = rest.cut_text("</g>").0
+  expect faded.count("class='mark'") == 2 and not faded.contains("<text")
+}
