@@ -30,6 +30,17 @@ pub fn run(mission: Mission, record: fn(Sample)) -> Outcome {
     coils.is_within(moment, mission.coils.saturation)
   }
 
+  // The coils follow the switches: each step's command is what that step's mode asked of them.
+  claim before move(_, _, command, step) {
+    last Switch.observe(observed, _) returned _
+      and observed.rates.size == step + 1
+      and last control.wanted_moment(mode, _, _, _) returned wanted
+      and mode == observed.mode
+      and last coils.Coils.drive(driven, asked) returned _
+      and identical(asked, wanted)
+      and identical(command, driven.command)
+  }
+
   // The satellite takes each step in turn, from where the last one left it.
   claim never uses Body.advance except [move]
   claim before move(_, _, _, step) { step == move.calls.size }
@@ -141,6 +152,7 @@ pub fn run(mission: Mission, record: fn(Sample)) -> Outcome {
 fn move(edit satellite: Body, mission: Mission, command: Vec3<F64>, step: Int) {
   claim if succeeds { Body.advance.calls.size == 1 }
   claim before Body.advance(start, _, _, _, _) { identical(start, old satellite) }
+  claim before Body.advance(_, moment, _, _, _) { identical(moment, command) }
   claim every Body.advance(moved, _, _, _, _) returned _ { identical(moved, satellite) }
 
   time = mission.step * step
