@@ -8,6 +8,13 @@
   lower than the first.
 - **When have the rates "settled"?** At the start of the first stretch under the threshold that lasts
   the whole hold time. The switch comes one hold time later, and both times are printed.
+- **Should the first line warn of a rate between the two thresholds?** It says "rose again" only if the
+  controller went back to damping. The example with a `pointing_gain` of 0.5 and a `duration_s` of 4100
+  says "Rates settled", and ends at 1.150 deg/s, over twice its settle threshold.
+- **Should it say when a run ends partway through the hold?** The example with a `duration_s` of 3950
+  says "Rates did not settle", though the rate has been under the threshold since 3678.3 s.
+- **Should coil commands be drawn as stairs?** The coils hold each command for a whole step, but the plot
+  joins the commands with straight lines. That shows in a run of a few hundred steps or fewer.
 
 ## Rules that must always hold
 1. The attitude's length is within 1e-12 of one, after every step.
@@ -17,7 +24,7 @@
 4. It switches to pointing at most once each time the rate comes under the threshold.
 5. The tick labels on each axis are increasing and evenly spaced.
 6. Only the coils slow the satellite. Integration error never passes for detumbling.
-7. A plot never hides a peak, however long the run.
+7. A plot never hides a step's peak, however long the run or however many switches it marks.
 
 ## Other rules
 - The hold and the duration are rounded up to whole steps. A time with over six decimal places is refused.
@@ -28,6 +35,9 @@
 - If the controller goes back to damping, the first line gives the first settling and says that the
   rates rose again. Every switch is listed and marked, and a crowded mark loses only its label.
 - The run always goes on for the whole duration.
+- The rates are checked and plotted once in each step, so a peak between two steps isn't seen.
+- The report is printed first, and then the plots are saved one at a time. After exit code 1, some or
+  all of the folder's plots may be an earlier run's.
 - The mode is chosen from the true total rate, and the coil commands from the magnetometer alone. The
   first step has no earlier reading, so it doesn't damp.
 - Each coil is cut off at its own saturation, so a saturated command may change direction.
