@@ -37,7 +37,8 @@ def run(mission):
         assert len(axes) == panels + 1 and len(image.findall(f"{SVG}polyline")) == panels, name
         for axis in axes:
             check_ticks(list(axis))
-        assert len(image.findall(f"{SVG}path[@class='mark']")) == printed.count("Switched"), name
+        marks = image.findall(f"{SVG}g/{SVG}path[@class='mark']")
+        assert len(marks) == printed.count("Switched"), name
     return printed
 
 
