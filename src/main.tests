@@ -25,7 +25,8 @@ test "a run that ends before the hold is over hasn't settled" with scenarios {
     [("[6, -4, 7]", "[0, 0, 0.1]"), ("[0.2, 0.2, 0.15]", "[0, 0, 0]"), ("7200", "299.9")],
     () => {
       expect run_command("sat.json") == CommandResult {
-        stdout: "Rates did not settle in 299.9 s.\nAt 299.9 s the rate is 0.100 deg/s.\n",
+        stdout: "Rates did not settle in 299.9 s.\nAt 299.9 s the rate is 0.100 deg/s.\n"
+          + "The rate has been under the settle threshold since 0 s, and the hold would end at 300 s.\n",
       }
     },
   )
@@ -84,7 +85,8 @@ test "a run that ends in damping gives its first settling, and no pointing angle
     Rates first settled at 38 s (0.6 min, 0.01 orbits), but rose again.
     Switched to pointing at 42.5 s.
     Switched to damping at 52 s.
-    At 60 s the rate is 2.640 deg/s.\n
+    At 60 s the rate is 2.640 deg/s.
+    The rate has been under the settle threshold since 58 s, and the hold would end at 62.5 s.\n
     """
 }
 
@@ -99,6 +101,81 @@ test "a run that settles again still gives its first settling, and every switch"
     Switched to damping at 109 s.
     Switched to pointing at 117 s.
     At 120 s the rate is 2.479 deg/s, and +z is 47.6 deg from the field.\n
+    """
+}
+
+// Returns what it prints for the example, after these changes.
+fn printed_for(changes: [(Str, Str)]) -> Text {
+  var printed = ""
+  with_mission(changes, () => {
+    result = run_command("sat.json")
+    expect result.exit_code == 0 and result.stderr == ""
+    printed = result.stdout
+  })
+
+  printed
+}
+
+test "a run that ends during a hold says when the hold would end" with scenarios {
+  expect printed_for([("7200", "3950")]) == """
+    Rates did not settle in 3950 s.
+    At 3950 s the rate is 0.426 deg/s.
+    The rate has been under the settle threshold since 3678.3 s, and the hold would end at 3978.3 s.\n
+    """
+}
+
+test "a hold may start at the run's last moment" with scenarios {
+  expect printed_for([("7200", "3678.3")]) == """
+    Rates did not settle in 3678.3 s.
+    At 3678.3 s the rate is 0.500 deg/s.
+    The rate has been under the settle threshold since 3678.3 s, and the hold would end at 3978.3 s.\n
+    """
+}
+
+test "a run to the end of that hold switches then, and adds no line" with scenarios {
+  expect printed_for([("7200", "3978.3")]) == """
+    Rates settled at 3678.3 s (61.3 min, 0.65 orbits).
+    Switched to pointing at 3978.3 s.
+    At 3978.3 s the rate is 0.428 deg/s, and +z is 60.9 deg from the field.\n
+    """
+}
+
+test "a hold may start at 0 s, and its end is rounded up to a whole step" with scenarios {
+  expect printed_for([
+    ("[6, -4, 7]", "[0.1, 0, 0.2]"),
+    ("7200", "100"),
+    ("300", "200"),
+    (`"step_s": 0.1`, `"step_s": 0.3`),
+  ]) == """
+    Rates did not settle in 100.2 s.
+    At 100.2 s the rate is 0.157 deg/s.
+    The rate has been under the settle threshold since 0 s, and the hold would end at 200.1 s.\n
+    """
+}
+
+test "the longest hold's end is printed exactly" with scenarios {
+  expect printed_for([long_steps, ("7200", "3800"), ("300", "1e12")])
+    .ends_with("since 3750 s, and the hold would end at 1000000003750 s.\n")
+}
+
+// Returns the report of a mission in which pointing soon sends the controller back to damping.
+fn restless_report(duration: Str) -> Text {
+  printed_for([
+    long_steps,
+    ("0.02", "0.2"),
+    ("300", "120"),
+    (`above_deg_s": 2`, `above_deg_s": 0.7`),
+    ("7200", duration),
+  ])
+}
+
+test "a hold is reported after the controller has gone back to damping too" with scenarios {
+  expect restless_report("4400") == """
+    Rates first settled at 3750 s (62.5 min, 0.66 orbits), but rose again.
+    Switched to pointing at 3870 s.
+    Switched to damping at 3928 s.
+    At 4400 s the rate is 0.483 deg/s.
+    The rate has been under the settle threshold since 4330 s, and the hold would end at 4450 s.\n
     """
 }
 

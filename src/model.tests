@@ -84,6 +84,16 @@ pub fn Entries.rows(self) -> List<Row> {
   rows
 }
 
+// The line that the report adds for a run that ends with these rows, if any.
+pub fn Entries.added_line(self, rows: [Row]) -> Text? {
+  if rows[rows.size - 1].is_pointing { return none }
+  start = (rows.find_last_where(row => row.rate.length() >= @settle_below) else -1) + 1
+  if start == rows.size { return none }
+  end = start + whole_steps(@hold, @step)
+  "The rate has been under the settle threshold since {F64(start) * @step} s, "
+    + "and the hold would end at {F64(end) * @step} s."
+}
+
 // The tests use steps that a float holds exactly.
 fn whole_steps(span: F64, step: F64) -> Int { (span / step).ceil().to_int() else panic("too long") }
 

@@ -21,7 +21,17 @@ pub fn write(mission: Mission, outcome: Outcome) -> Text {
     )
   }
 
-  text + ".\n"
+  text.add(".\n")
+  if outcome.hold_start is some(start) {
+    text.add(hold_line(mission.step * start, mission.step * (start + mission.rule.hold_steps)))
+  }
+
+  text
+}
+
+fn hold_line(since: Seconds, until: Seconds) -> Text {
+  "The rate has been under the settle threshold since {show(since)}, "
+    + "and the hold would end at {show(until)}.\n"
 }
 
 fn headline(mission: Mission, outcome: Outcome) -> Text {

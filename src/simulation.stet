@@ -16,6 +16,7 @@ pub data ModeChange { time: Seconds, to: Mode }
 
 pub data Outcome {
   changes: List<ModeChange>,
+  hold_start: Int?,  // The step at which a hold began, if the run ends partway through one.
   final_rate: F64,
   final_pointing_error: F64,  // The angle between the pointing axis and the field.
   rates: ProofOnly<List<F64>> = proof_only([]),  // The total rate at the start of each step.
@@ -142,6 +143,7 @@ pub fn run(mission: Mission, record: fn(Sample)) -> Outcome {
 
   Outcome {
     changes,
+    hold_start: switch.hold_start(),
     final_rate: satellite.rate.length(),
     final_pointing_error: space.angle_between(control.pointing_axis, reading),
     rates: switch.rates,

@@ -11,6 +11,7 @@ pub type Switch {
   pub readonly rule: Rule,
   pub readonly mode: Mode = :damping,
   pub readonly times_entered: Size = 0,  // How often it has switched to pointing.
+  readings: Size = 0,  // How many rates it has been shown.
   quiet_readings: Size = 0,  // How many of the latest rates in a row were below the threshold.
   pub readonly rates: ProofOnly<List<F64>> = proof_only([]),
 }
@@ -94,6 +95,7 @@ pub fn Switch.observe(edit self, rate: F64) -> Bool {
   claim if old @mode is :pointing { result == (rate > @rule.resume_above) }
 
   @rates = proof_only(@rates + [rate])
+  @readings += 1
   @quiet_readings = if rate < @rule.settle_below { @quiet_readings + 1 } else { 0 }
   match @mode {
     :damping if @quiet_readings > @rule.hold_steps => {
@@ -105,4 +107,10 @@ pub fn Switch.observe(edit self, rate: F64) -> Bool {
   }
 
   true
+}
+
+// The step at which the hold that's under way began, if there is one.
+pub fn Switch.hold_start(self) -> Int? {
+  if @mode is :pointing or @quiet_readings == 0 { return none }
+  @readings - @quiet_readings
 }

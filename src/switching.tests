@@ -1,6 +1,11 @@
-// Draws the mode after each rate, as d or P. The thresholds are 1 and 2.
+// In these tests, the thresholds are 1 and 2.
+fn switch_with_hold(hold_steps: Int) -> Switch {
+  Switch(Rule { settle_below: 1.0, hold_steps, resume_above: 2.0 })
+}
+
+// Draws the mode after each rate, as d or P.
 fn modes(hold_steps: Int, rates: [F64]) -> Text {
-  var switch = Switch(Rule { settle_below: 1.0, hold_steps, resume_above: 2.0 }), drawn = ""
+  var switch = switch_with_hold(hold_steps), drawn = ""
   for rate in rates {
     _ = switch.observe(rate)
     drawn.add(if switch.mode is :pointing { "P" } else { "d" })
@@ -28,4 +33,24 @@ test "wandering between the thresholds doesn't switch again" {
 
 test "a new tumble goes back to damping, and needs a whole new hold" {
   expect modes(2, [0.5, 0.5, 0.5, 2.5, 0.5, 0.5, 0.5]) == "ddPdddP"
+}
+
+fn after(hold_steps: Int, rates: [F64]) -> Switch {
+  var switch = switch_with_hold(hold_steps)
+  for rate in rates { _ = switch.observe(rate) }
+  switch
+}
+
+test "a hold that's under way began with the latest unbroken stretch under the threshold" {
+  expect after(2, [0.5, 0.5]).hold_start() == 0
+  expect after(2, [3.0, 1.5, 0.5]).hold_start() == 2
+  expect after(2, [0.5, 0.5, 1.0, 0.5, 0.5]).hold_start() == 3
+  expect after(2, [0.5, 0.5, 0.5, 2.5, 0.5]).hold_start() == 4
+}
+
+test "no hold is under way at or over the threshold, or in pointing mode" {
+  expect after(2, [0.5, each(1.0, 1.5, F64.infinity() * 0.0)]).hold_start() is none
+  expect after(2, [0.5, 0.5, 0.5]).hold_start() is none
+  expect after(2, [0.5, 0.5, 0.5, 1.5, 0.5]).hold_start() is none
+  expect after(0, [3.0, 0.5]).hold_start() is none
 }
