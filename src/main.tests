@@ -179,6 +179,35 @@ test "a hold is reported after the controller has gone back to damping too" with
     """
 }
 
+test "it says when pointing lifted the rate to the threshold, and how high" with scenarios {
+  expect printed_for([("0.02", "0.5"), ("7200", "4100")]) == """
+    Rates settled at 3678.3 s (61.3 min, 0.65 orbits).
+    Switched to pointing at 3978.3 s.
+    At 4100 s the rate is 1.150 deg/s, and +z is 29.0 deg from the field.
+    While pointing, the rate rose to the settle threshold again at 4003.7 s, and peaked at 1.273 deg/s.\n
+    """
+}
+
+test "it says so even if the rate has fallen back" with scenarios {
+  expect printed_for([("0.02", "0.05"), ("7200", "5400")]) == """
+    Rates settled at 3678.3 s (61.3 min, 0.65 orbits).
+    Switched to pointing at 3978.3 s.
+    At 5400 s the rate is 0.362 deg/s, and +z is 65.1 deg from the field.
+    While pointing, the rate rose to the settle threshold again at 4152.4 s, and peaked at 0.681 deg/s.\n
+    """
+}
+
+test "an earlier spell of pointing doesn't count toward the rise or its peak" with scenarios {
+  expect restless_report("4500") == """
+    Rates first settled at 3750 s (62.5 min, 0.66 orbits), but rose again.
+    Switched to pointing at 3870 s.
+    Switched to damping at 3928 s.
+    Switched to pointing at 4450 s.
+    At 4500 s the rate is 0.559 deg/s, and +z is 69.1 deg from the field.
+    While pointing, the rate rose to the settle threshold again at 4492 s, and peaked at 0.559 deg/s.\n
+    """
+}
+
 fn expect_refusal(changes: [(Str, Str)], message: Str) {
   with_mission(changes, () => {
     expect run_command("sat.json")

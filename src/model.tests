@@ -86,7 +86,19 @@ pub fn Entries.rows(self) -> List<Row> {
 
 // The line that the report adds for a run that ends with these rows, if any.
 pub fn Entries.added_line(self, rows: [Row]) -> Text? {
-  if rows[rows.size - 1].is_pointing { return none }
+  if rows[rows.size - 1].is_pointing { @rise_line(rows) } else { @hold_line(rows) }
+}
+
+fn Entries.rise_line(self, rows: [Row]) -> Text? {
+  switched = (rows.find_last_where(row => not row.is_pointing) else -1) + 1
+  rates = rows[switched..].map(row => row.rate.length())
+  first = switched + try rates.find_where(rate => rate >= @settle_below)
+  peak = try rates.max()
+  "While pointing, the rate rose to the settle threshold again at {F64(first) * @step} s, "
+    + "and peaked at {peak.to_fixed(3)} deg/s."
+}
+
+fn Entries.hold_line(self, rows: [Row]) -> Text? {
   start = (rows.find_last_where(row => row.rate.length() >= @settle_below) else -1) + 1
   if start == rows.size { return none }
   end = start + whole_steps(@hold, @step)

@@ -12,9 +12,7 @@ pub fn write(mission: Mission, outcome: Outcome) -> Text {
     text.add("Switched to {change.to.name} at {show(change.time)}.\n")
   }
 
-  text.add(
-    "At {show(mission.duration())} the rate is {outcome.final_rate.to_degrees().to_fixed(3)} deg/s"
-  )
+  text.add("At {show(mission.duration())} the rate is {show_rate(outcome.final_rate)}")
   if outcome.changes.last() is some(change) and change.to is :pointing {
     text.add(
       ", and +z is {outcome.final_pointing_error.to_degrees().to_fixed(1)} deg from the field"
@@ -26,12 +24,21 @@ pub fn write(mission: Mission, outcome: Outcome) -> Text {
     text.add(hold_line(mission.step * start, mission.step * (start + mission.rule.hold_steps)))
   }
 
+  if outcome.rise is some(rise) { text.add(rise_line(mission.step * rise.step, rise.peak)) }
+
   text
 }
+
+fn show_rate(rate: F64) -> Text { "{rate.to_degrees().to_fixed(3)} deg/s" }
 
 fn hold_line(since: Seconds, until: Seconds) -> Text {
   "The rate has been under the settle threshold since {show(since)}, "
     + "and the hold would end at {show(until)}.\n"
+}
+
+fn rise_line(time: Seconds, peak: F64) -> Text {
+  "While pointing, the rate rose to the settle threshold again at {show(time)}, "
+    + "and peaked at {show_rate(peak)}.\n"
 }
 
 fn headline(mission: Mission, outcome: Outcome) -> Text {

@@ -6,7 +6,7 @@ import ./body { Body }
 import ./coils
 import ./control { Mode }
 import ./mission { Mission }
-import ./switching { Switch, crossings, is_held, switch_steps }
+import ./switching { Rise, Switch, crossings, is_held, switch_steps }
 import ./timing { Seconds }
 
 // The state at the start of a step. `rate` is in radians a second.
@@ -17,6 +17,8 @@ pub data ModeChange { time: Seconds, to: Mode }
 pub data Outcome {
   changes: List<ModeChange>,
   hold_start: Int?,  // The step at which a hold began, if the run ends partway through one.
+  // The rate's return to the threshold, in the spell of pointing that the run ends in.
+  rise: Rise?,
   final_rate: F64,
   final_pointing_error: F64,  // The angle between the pointing axis and the field.
   rates: ProofOnly<List<F64>> = proof_only([]),  // The total rate at the start of each step.
@@ -144,6 +146,7 @@ pub fn run(mission: Mission, record: fn(Sample)) -> Outcome {
   Outcome {
     changes,
     hold_start: switch.hold_start(),
+    rise: switch.rise,
     final_rate: satellite.rate.length(),
     final_pointing_error: space.angle_between(control.pointing_axis, reading),
     rates: switch.rates,

@@ -7,10 +7,14 @@ pub data Rule {
   resume_above: F64,  // Pointing gives way to damping at once above this rate.
 } where hold_steps >= 0 and settle_below <= resume_above
 
+// While pointing, the rate was first out from under the threshold at `step`. `peak` is its highest.
+pub data Rise { step: Int, peak: F64 }
+
 pub type Switch {
   pub readonly rule: Rule,
   pub readonly mode: Mode = :damping,
   pub readonly times_entered: Size = 0,  // How often it has switched to pointing.
+  pub readonly rise: Rise? = none,  // Only the present spell of pointing counts.
   readings: Size = 0,  // How many rates it has been shown.
   quiet_readings: Size = 0,  // How many of the latest rates in a row were below the threshold.
   pub readonly rates: ProofOnly<List<F64>> = proof_only([]),
@@ -102,7 +106,19 @@ pub fn Switch.observe(edit self, rate: F64) -> Bool {
       @mode = :pointing
       @times_entered += 1
     }
-    :pointing if rate > @rule.resume_above => @mode = :damping
+    :pointing if rate > @rule.resume_above => {
+      @mode = :damping
+      @rise = none
+    }
+    :pointing if @quiet_readings == 0 => {
+      if edit @rise is some(rise) {
+        if rate > rise.peak { rise.peak = rate }
+      } else {
+        @rise = Rise { step: @readings - 1, peak: rate }
+      }
+
+      return false
+    }
     else => return false
   }
 

@@ -54,3 +54,15 @@ test "no hold is under way at or over the threshold, or in pointing mode" {
   expect after(2, [0.5, 0.5, 0.5, 1.5, 0.5]).hold_start() is none
   expect after(0, [3.0, 0.5]).hold_start() is none
 }
+
+test "a rise has the first rate that isn't under the threshold, and the peak, even once it's over" {
+  expect after(1, [0.5, 0.5, 0.9, 1.0]).rise == Rise { step: 3, peak: 1.0 }
+  expect after(1, [0.5, 0.5, 1.2, 0.5, 2.0, 1.5, 0.5]).rise == Rise { step: 2, peak: 2.0 }
+}
+
+test "rates from before the last switch are no part of a rise" {
+  expect after(1, [3.0, 1.5, 0.5, 0.5, 0.9]).rise is none
+  expect after(1, [0.5, 0.5, 1.9, 2.5, 1.5]).rise is none
+  expect after(1, [0.5, 0.5, 1.9, 2.5, 0.5, 0.5, 0.9]).rise is none
+  expect after(1, [0.5, 0.5, 1.9, 2.5, 0.5, 0.5, 1.1]).rise == Rise { step: 6, peak: 1.1 }
+}
