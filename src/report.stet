@@ -1,11 +1,39 @@
 // The text that the command prints.
 import ./mission { Mission }
-import ./simulation { Outcome, has_every_switch }
-import ./switching { is_held }
+import ./simulation { Outcome, has_every_switch, has_right_ending }
+import ./switching { is_held, is_hold_start }
 import ./timing { Seconds, show }
 
 pub fn write(mission: Mission, outcome: Outcome) -> Text {
-  proved require has_every_switch(outcome, mission)
+  proved require has_every_switch(outcome, mission) and has_right_ending(outcome, mission)
+
+  // It tells of a hold if and only if one is under way, with its start and the time one hold later.
+  claim (hold_line never called) == is_hold_start(none, outcome.rates, mission.rule)
+  claim before hold_line(since, until) {
+    start = since.units / mission.step.units
+    is_hold_start(start, outcome.rates, mission.rule)
+      and since.units == start * mission.step.units
+      and until.units == (start + mission.rule.hold_steps) * mission.step.units
+  }
+
+  // A run that ends in pointing mode tells of no rise if and only if every rate since its last
+  // switch was under the threshold. No other run tells of one.
+  claim (rise_line never called)
+    == if outcome.changes.last() is some(change) and change.to is :pointing {
+      every i in change.time.units / mission.step.units..outcome.rates.size {
+        outcome.rates[i] < mission.rule.settle_below
+      }
+    } else {
+      true
+    }
+
+  claim before rise_line(time, peak) {
+    outcome.rise is some(rise)
+      and time.units == rise.step * mission.step.units
+      and identical(peak, rise.peak)
+  }
+
+  claim hold_line.calls.size + rise_line.calls.size <= 1
 
   var text = "{headline(mission, outcome)}\n"
   for change in outcome.changes {

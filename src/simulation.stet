@@ -6,7 +6,7 @@ import ./body { Body }
 import ./coils
 import ./control { Mode }
 import ./mission { Mission }
-import ./switching { Rise, Switch, crossings, is_held, switch_steps }
+import ./switching { Rise, Switch, crossings, is_held, is_hold_start, is_rise, switch_steps }
 import ./timing { Seconds }
 
 // The state at the start of a step. `rate` is in radians a second.
@@ -71,6 +71,9 @@ pub fn run(mission: Mission, record: fn(Sample)) -> Outcome {
 
   // It returns every switch that those rates call for, at its step's time, and no others.
   claim if succeeds { has_every_switch(result, mission) }
+
+  // It returns the unfinished hold, or the rise while pointing, that those rates end with.
+  claim if succeeds { has_right_ending(result, mission) }
 
   // Pointing never starts until the rate has been below the threshold for the whole hold.
   claim if succeeds {
@@ -174,6 +177,11 @@ fn move(edit satellite: Body, mission: Mission, command: Vec3<F64>, step: Int) {
 
 pub spec fn has_every_switch(outcome: Outcome, mission: Mission) -> Bool {
   are_at_steps(outcome.changes, switch_steps(outcome.rates, mission.rule), mission.step)
+}
+
+pub spec fn has_right_ending(outcome: Outcome, mission: Mission) -> Bool {
+  is_hold_start(outcome.hold_start, outcome.rates, mission.rule)
+    and is_rise(outcome.rise, outcome.rates, mission.rule)
 }
 
 // Whether there's one change at each of these steps, first to pointing and then back and forth.

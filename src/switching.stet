@@ -27,6 +27,9 @@ pub type Switch {
     @times_entered < crossings(@rates, @rule.settle_below)
   }
 
+  claim @readings == @rates.size
+  claim (@mode is :pointing) == ends_pointing(@rates, @rule)
+  claim is_rise(@rise, @rates, @rule)
   claim ends_below(@rates, @quiet_readings, @rule.settle_below)
   claim @quiet_readings == @rates.size
     or not @rates[@rates.size - @quiet_readings - 1] < @rule.settle_below
@@ -79,6 +82,48 @@ pub spec fn switch_steps(rates: [F64], rule: Rule) -> [Int] {
   if is_due { earlier + [rates.size - 1] } else { earlier }
 }
 
+spec fn ends_pointing(rates: [F64], rule: Rule) -> Bool { switch_steps(rates, rule).size % 2 == 1 }
+
+// Rates that end in damping mode and below the threshold have a hold under way, and no others do.
+// It starts where their last unbroken stretch below the threshold does.
+pub spec fn is_hold_start(start: Int?, rates: [F64], rule: Rule) -> Bool {
+  if ends_pointing(rates, rule) or not ends_below(rates, 1, rule.settle_below) {
+    return start is none
+  }
+
+  step = start else return false
+  0 <= step < rates.size
+    and ends_below(rates, rates.size - step, rule.settle_below)
+    and (step == 0 or not rates[step - 1] < rule.settle_below)
+}
+
+// Rates that end in pointing mode have a rise unless all since the last switch are below the
+// threshold. It has the first that isn't, and the highest.
+pub spec fn is_rise(rise: Rise?, rates: [F64], rule: Rule) -> Bool {
+  if not ends_pointing(rates, rule) { return rise is none }
+  steps = switch_steps(rates, rule)
+  since = steps[steps.size - 1]
+  found = rise else return ends_below(rates, rates.size - since, rule.settle_below)
+  since <= found.step < rates.size
+    and not rates[found.step] < rule.settle_below
+    and not found.peak < rule.settle_below
+    and every i in since..found.step { rates[i] < rule.settle_below }
+    and every i in since..rates.size { not rates[i] > found.peak }
+    and any i in since..rates.size { identical(rates[i], found.peak) }
+}
+
+// A hold's end is still to come. If the rates go on below the threshold until then, the next
+// switch is to pointing, at exactly that step.
+pub proof fn hold_ends_in_switch(rates: [F64], start: Int, longer: [F64], rule: Rule) {
+  require is_hold_start(start, rates, rule)
+  require longer.size == start + rule.hold_steps + 1
+  require every i in 0..min(rates.size, longer.size) { identical(longer[i], rates[i]) }
+  require every i in rates.size..longer.size { longer[i] < rule.settle_below }
+  claim longer.size > rates.size
+  claim switch_steps(longer, rule) == switch_steps(rates, rule) + [start + rule.hold_steps]
+  claim ends_pointing(longer, rule)
+}
+
 pub fn Switch.new(rule: Rule) -> Switch {
   claim identical(result.rule, rule) and result.mode is :damping and result.rates.size == 0
 
@@ -127,6 +172,8 @@ pub fn Switch.observe(edit self, rate: F64) -> Bool {
 
 // The step at which the hold that's under way began, if there is one.
 pub fn Switch.hold_start(self) -> Int? {
+  claim is_hold_start(result, @rates, @rule)
+
   if @mode is :pointing or @quiet_readings == 0 { return none }
   @readings - @quiet_readings
 }
