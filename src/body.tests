@@ -32,6 +32,7 @@ fn Body.momentum(self) -> Vec3<F64> { @attitude.rotation.rotate(@inertia.tensor.
 test "only the inertia of a real body is accepted" {
   expect Inertia.of(lopsided) is not none
   expect Inertia.of(diagonal(0.00333, 0.00333, 0.00667)) is not none  // A flat plate, rounded.
+  expect Inertia.of(diagonal(0.0033, 0.0033, 0.0067)) is none  // The same, with too few figures.
   expect Inertia.of(diagonal(1.0, 1.0, 2.1)) is none
   expect Inertia.of(diagonal(1.0, 1.0, 0.0)) is none
   expect Inertia.of(diagonal(-1.0, -1.0, -1.0)) is none
