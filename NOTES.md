@@ -23,6 +23,7 @@ None.
 - The rates have settled at the start of the first full hold. An unfinished hold isn't a settling.
 - A run that ends in damping mode, with its last rate under the settle threshold, ends its report with
   the start of that unbroken stretch and the time one hold later, even after an earlier settling.
+  That time is printed even if it's past 1e12 s, which is the longest that a mission may run.
 - A run that ends in pointing mode, after a rate since the last switch that wasn't under the settle
   threshold, ends its report with the time of the first such rate and the peak since that switch. It
   does so even if the rate has fallen back.
