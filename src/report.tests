@@ -1,3 +1,4 @@
+import vectors { vec3 }
 import ./model { Entries }
 
 // Returns the report's lines, and each step's total rate in degrees a second.
@@ -23,10 +24,11 @@ fn number_after(words: Str, line: Str) -> F64? {
   rest.cut(' ').0.to_float()
 }
 
-// Its rate wobbles across the threshold, so a long hold is broken.
+// With dead coils its rate wobbles across the threshold, so a long hold is broken.
 const wobbling = Entries {
   ..model.askew,
   spin: model.askew.spin * 10.0,
+  saturation: vec3(0.0, 0.0, 0.0),
   settle_below: 42.5,
   resume_above: 43.0,
 }
