@@ -16,6 +16,10 @@ None.
    switches to pointing exactly then, provided that the rate stays under the threshold.
 9. A run that ends in pointing mode has no "While pointing" line if and only if every rate since its
    last switch was under the settle threshold.
+10. Release K is the same run whatever N is. Its replay, and the mission with its row pasted in, give
+    exactly its row's settling time, switches and final rate.
+11. A percentage's time never flatters: at least that share of all N releases had settled by then, and
+    fewer at any earlier time. An unsettled release is never left out, or counted as settled.
 
 ## Other rules
 - Pointing turns the body's +z axis along the local magnetic field.
@@ -36,19 +40,27 @@ None.
   rates rose again. Every switch is listed and marked, and a crowded mark loses only its label.
 - The run always goes on for the whole duration.
 - The rates are checked and plotted once in each step, so a peak between two steps isn't seen.
-- The report is printed first, and then the plots are saved one at a time. After exit code 1, some or
-  all of the folder's plots may be an earlier run's.
+- The report is printed first, and then the files are saved one at a time. After exit code 1, some or
+  all of the folder's files may be an earlier run's. A run never removes the files that it doesn't save.
 - The mode is chosen from the true total rate, and the coil commands from the magnetometer alone. The
   first step has no earlier reading, so it doesn't damp.
 - The plot joins the coil commands by straight lines, though each is held for its step.
 - Each coil is cut off at its own saturation, so a saturated command may change direction.
 - A run stops with exit code 2, and saves nothing, if the satellite could turn over 180° against the
   field in one step. Shorter turns are integrated in substeps, so `step_s` is the controller's period
-  and needn't be small for accuracy.
+  and needn't be small for accuracy. With `--releases` the message names the lowest such release, and
+  gives that release's time. With `--replay` it names the one that was asked for.
 - An inertia that no real body has is refused, with room of up to 2% of the smallest principal moment
   for rounded figures, so a flat plate may need more figures. An entry with an unknown name is refused too.
 - No number may be over 1e12 in size, and one that has to be positive may not be under 1e-12.
 - Every axis is linear and includes zero. A threshold or saturation line is drawn only if it's within
   the curve's range. Plots replace any of the same names.
 - A curve that stays within about 1e-12 of zero, such as a dead coil's, is drawn flat on an axis from
-  0 to 1.
+  0 to 1. The axis of `settled.svg` reaches 100% even if no release settled.
+- A release's time is its first settling, even if it went back to damping. It's counted as having gone
+  back even if it then settled again.
+- Among releases that didn't settle, a final rate within a billionth of the highest ties with it, so
+  that rounding doesn't pick the worst. Rates that only print alike don't tie.
+- `releases.csv` gives the eight figures with every digit that's needed to read them back exactly. It
+  gives the settling time and the final rate as the report does, so the rate has three decimal places.
+- `settled.svg` has no mark for a percentage that wasn't reached.
