@@ -3,7 +3,8 @@ import io
 import json
 import system
 import ./charts { Recording }
-import ./mission
+import ./mission { Mission }
+import ./release
 import ./report
 import ./simulation
 import ./timing
@@ -11,13 +12,24 @@ import ./timing
 // Simulates a satellite's magnetic detumbling, prints when its rates settle, and plots the run.
 data Options {
   mission: cli.File,  // a JSON file that describes the satellite, its orbit and its controller
-  out: cli.File?,     // the folder for the plots, which is ./plots if this is left out
+  out: cli.File?,  // the folder for the plots, which is ./plots if this is left out
+  replay: release.Number?,  // run release K alone
 }
 
-Options is cli.Cli { mission as "MISSION", out as "-o --out FOLDER" }
+Options is cli.Cli {
+  mission as "MISSION", out as "-o --out FOLDER", replay as "--replay K"
+}
 
-fn detumble(mission_file: Path, folder: Path) {
+fn detumble(mission_file: Path, folder: Path, replay: release.Number?) {
   plan = mission.parse(io.read(mission_file))
+  if replay is some(number) {
+    run_one(plan.with_release(plan.release(number)), folder)
+  } else {
+    run_one(plan, folder)
+  }
+}
+
+fn run_one(plan: Mission, folder: Path) {
   var recording = Recording(plan)
   outcome = simulation.run(plan, sample => recording.add(sample))
 
@@ -33,19 +45,20 @@ fn detumble(mission_file: Path, folder: Path) {
 fn main() -> u8 {
   options = cli.read<Options>("detumble") catch e { return cli.report(e) }
   folder: Path = if options.out is some(out) { out.path() } else { "plots" }
-  detumble(options.mission.path(), folder) catch e {
+  detumble(options.mission.path(), folder, options.replay) catch e {
     return match e {
       io.Error(error) => io.report(1, "detumble: {error}")
       json.Error(error) => io.report(2, "detumble: {options.mission}: {error}")
       mission.Problem(problem) => io.report(2, "detumble: {options.mission}: {problem.message}")
-      simulation.TooFast(stop) => io.report(2, too_fast_message(stop))
+      simulation.TooFast(stop) => io.report(2, too_fast_message(stop, options.replay))
     }
   }
 
   0
 }
 
-fn too_fast_message(stop: simulation.TooFast) -> LogLine {
+fn too_fast_message(stop: simulation.TooFast, number: release.Number?) -> LogLine {
+  place: LogLine = if number is some(known) { "release {known}: " } else { "" }
   time = system.unquoted_line(timing.show(stop.time))
-  "detumble: at {time}, the satellite could turn over 180 deg in one step, so shorten step_s"
+  "detumble: {place}at {time}, the satellite could turn over 180 deg in one step, so shorten step_s"
 }

@@ -350,3 +350,42 @@ test "if the plots can't be saved, it still prints the answer, and exits with 1"
     expect result.exit_code == 1 and result.stdout.starts_with("Rates did not settle in 10 s.")
   })
 }
+
+test "a replay runs one release, with the ordinary report and plots" with scenarios {
+  with_mission([long_steps, ("7200", "5400")], () => {
+    expect run_command("sat.json --replay 17") == CommandResult {
+      stdout: "Rates settled at 4353 s (72.5 min, 0.77 orbits).\n"
+        + "Switched to pointing at 4653 s.\n"
+        + "At 5400 s the rate is 0.210 deg/s, and +z is 46.6 deg from the field.\n",
+    }
+
+    for name in ["body_rates", "total_rate", "coil_commands"] { saved(name).expect_marks([4653.0]) }
+  })
+}
+
+// At the second spin, a release's figures are past what a mission file may hold.
+test "a replay that's too fast for the step is named" with scenarios {
+  with_mission([long_steps, ("[6, -4, 7]", each("[0, 0, 200]", "[1e12, 1e12, 1e12]"))], () => {
+    expect run_command("sat.json --replay 4") == CommandResult {
+      exit_code: 2,
+      stderr: "detumble: release 4: at 0 s, the satellite could turn over 180 deg in one step, "
+        + "so shorten step_s\n",
+    }
+
+    expect read_file("plots/total_rate.svg") is none
+  })
+}
+
+test "a release's number is a whole number from 1 to 10000" with scenarios {
+  option = "--replay"
+  with_mission([("7200", "0.1")], () => {
+    for number in ["0", "-1", "10001", "2.5", "1e2", "0x10", "1_0", "ten", ""] {
+      result = run_command("sat.json {option} {number}")
+      expect result.exit_code == 2 and result.stdout == "" and result.stderr.contains(option)
+    }
+
+    for number in [1, 10_000] {
+      expect run_command("sat.json {option} {number}").exit_code == 0
+    }
+  })
+}

@@ -7,6 +7,7 @@ import ./body { Body, Inertia }
 import ./coils { Coils }
 import ./control { Gains }
 import ./orbit { Dipole, Field, Orbit }
+import ./release { Release }
 import ./switching { Rule }
 import ./timing { Seconds, whole_steps }
 
@@ -18,9 +19,27 @@ pub data Mission {
   rule: Rule,
   step: Step,
   steps: Int,
+  total_spin_deg_s: F64,  // From the file's own figures, which a trip through radians would round.
 } where steps > 0
 
 pub fn Mission.duration(self) -> Seconds { @step * @steps }
+
+pub fn Mission.release(self, number: release.Number) -> Release {
+  release.numbered(number, @total_spin_deg_s)
+}
+
+// Returns the mission that its file would give with these figures pasted in.
+pub fn Mission.with_release(self, figures: Release) -> Mission {
+  Mission {
+    ..self,
+    body: released_body(@body.inertia, figures.spin_deg_s, figures.roll_pitch_yaw_deg),
+    field: Field {
+      orbit: Orbit { ..@field.orbit, start: figures.start_deg.to_radians() },
+      dipole: Dipole { ..@field.dipole, pole_longitude: figures.pole_longitude_deg.to_radians() },
+    },
+    total_spin_deg_s: figures.spin_deg_s.length(),
+  }
+}
 
 // Rounding can put a rate that equals the settle threshold just under it. So a rate has to be under
 // by this share of the threshold, which is far more than rounding and far less than a gyro sees.
@@ -95,6 +114,7 @@ pub fn parse(source: [u8]) -> Mission {
     rule: file.controller.rule(file.step_s),
     step: file.step_s,
     steps: whole_steps(file.duration_s, file.step_s),
+    total_spin_deg_s: vector(file.satellite.spin_deg_s).length(),
   }
 }
 
@@ -110,15 +130,19 @@ spec fn keeps_limits(mission: Mission, file: MissionFile) -> Bool {
     and identical(mission.rule.resume_above, file.controller.resume_above_deg_s.to_radians())
 }
 
-fn radians(degrees: [Signed; 3]) -> Vec3<F64> {
-  vec3(degrees[0].to_radians(), degrees[1].to_radians(), degrees[2].to_radians())
-}
+fn vector(figures: [Signed; 3]) -> Vec3<F64> { vec3(figures[0], figures[1], figures[2]) }
+
+fn radians(degrees: Vec3<F64>) -> Vec3<F64> { degrees.map(angle => angle.to_radians()) }
 
 fn SatelliteSection.body(self) -> Body {
   inertia = Inertia.of(@inertia_kg_m2.matrix()) else fail Problem.unreal_inertia
-  angles = radians(@roll_pitch_yaw_deg)
+  released_body(inertia, vector(@spin_deg_s), vector(@roll_pitch_yaw_deg))
+}
+
+fn released_body(inertia: Inertia, spin_deg_s: Vec3<F64>, roll_pitch_yaw_deg: Vec3<F64>) -> Body {
+  angles = radians(roll_pitch_yaw_deg)
   attitude = Attitude.from_angles(angles.x, angles.y, angles.z)
-  Body { inertia, rate: radians(@spin_deg_s), attitude }
+  Body { inertia, rate: radians(spin_deg_s), attitude }
 }
 
 fn Tensor.matrix(self) -> Mat3<F64> {

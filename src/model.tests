@@ -52,6 +52,25 @@ pub fn Entries.file(self) -> Text {
 
 fn listed(v: Vec3<F64>) -> Text { "[{v.x}, {v.y}, {v.z}]" }
 
+// The mission with release k's entries in place of its own.
+pub fn Entries.release(self, k: Int) -> Entries {
+  polar = (1.0 - 2.0 * fraction(k, 2)).acos().to_degrees()
+  axis = turned(turned(unit_z, unit_y, polar), unit_z, 360.0 * fraction(k, 3))
+  pitch = 90.0 - (2.0 * fraction(k, 11) - 1.0).acos().to_degrees()
+  Entries {
+    ..self,
+    spin: axis * @spin.length(),
+    start: 360.0 * fraction(k, 5),
+    roll_pitch_yaw: vec3(360.0 * fraction(k, 7), pitch, 360.0 * fraction(k, 13)),
+    pole_longitude: 360.0 * fraction(k, 17),
+  }
+}
+
+// The last digit of k comes first after the point.
+fn fraction(k: Int, base: Int) -> F64 {
+  if k == 0 { 0.0 } else { (F64(k % base) + fraction(k / base, base)) / F64(base) }
+}
+
 // The state at the start of a step, in degrees and degrees a second.
 pub data Row { rate: Vec3<F64>, command: Vec3<F64>, is_pointing: Bool, off_field: F64 }
 
