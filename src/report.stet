@@ -82,8 +82,9 @@ fn headline(mission: Mission, outcome: Outcome) -> Text {
       and every earlier in 0..start { not is_held(outcome.rates, earlier, mission.rule) }
   }
 
-  first = outcome.changes.first() else return "Rates did not settle in {show(mission.duration())}."
-  settled = in_context(first.time - mission.step * mission.rule.hold_steps, mission)
+  first =
+    outcome.settling_time(mission) else return "Rates did not settle in {show(mission.duration())}."
+  settled = in_context(first, mission)
   if outcome.changes.size == 1 {
     "Rates settled at {settled}."
   } else {

@@ -24,6 +24,12 @@ pub data Outcome {
   rates: ProofOnly<List<F64>> = proof_only([]),  // The total rate at the start of each step.
 }
 
+// Returns the start of the first full hold, which the first switch ended.
+pub fn Outcome.settling_time(self, mission: Mission) -> Seconds? {
+  first = try @changes.first()
+  first.time - mission.step * mission.rule.hold_steps
+}
+
 // The step that starts at this time is too long for the spin that the satellite could reach in it.
 pub data TooFast { time: Seconds }
 
