@@ -7,22 +7,26 @@ import ./mission { Mission }
 import ./release
 import ./report
 import ./simulation
+import ./sweep
 import ./timing
 
 // Simulates a satellite's magnetic detumbling, prints when its rates settle, and plots the run.
 data Options {
   mission: cli.File,  // a JSON file that describes the satellite, its orbit and its controller
   out: cli.File?,  // the folder for the plots, which is ./plots if this is left out
+  releases: release.Number?,  // run releases 1 to N, and sum up when they settle
   replay: release.Number?,  // run release K alone
-}
+} where releases is none or replay is none, "--releases and --replay can't be used together"
 
 Options is cli.Cli {
-  mission as "MISSION", out as "-o --out FOLDER", replay as "--replay K"
+  mission as "MISSION", out as "-o --out FOLDER", releases as "--releases N", replay as "--replay K"
 }
 
-fn detumble(mission_file: Path, folder: Path, replay: release.Number?) {
+fn detumble(mission_file: Path, folder: Path, options: Options) {
   plan = mission.parse(io.read(mission_file))
-  if replay is some(number) {
+  if options.releases is some(count) {
+    run_many(plan, count)
+  } else if options.replay is some(number) {
     run_one(plan.with_release(plan.release(number)), folder)
   } else {
     run_one(plan, folder)
@@ -42,15 +46,21 @@ fn run_one(plan: Mission, folder: Path) {
   }
 }
 
+fn run_many(plan: Mission, count: release.Number) {
+  trials = sweep.run(plan, count)
+  io.write_stdout(report.write_spread(plan, trials))
+}
+
 fn main() -> u8 {
   options = cli.read<Options>("detumble") catch e { return cli.report(e) }
   folder: Path = if options.out is some(out) { out.path() } else { "plots" }
-  detumble(options.mission.path(), folder, options.replay) catch e {
+  detumble(options.mission.path(), folder, options) catch e {
     return match e {
       io.Error(error) => io.report(1, "detumble: {error}")
       json.Error(error) => io.report(2, "detumble: {options.mission}: {error}")
       mission.Problem(problem) => io.report(2, "detumble: {options.mission}: {problem.message}")
       simulation.TooFast(stop) => io.report(2, too_fast_message(stop, options.replay))
+      sweep.ReleaseTooFast(found) => io.report(2, too_fast_message(found.stop, found.number))
     }
   }
 

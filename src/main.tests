@@ -105,10 +105,10 @@ test "a run that settles again still gives its first settling, and every switch"
 }
 
 // Returns what it prints for the example, after these changes.
-fn printed_for(changes: [(Str, Str)]) -> Text {
+fn printed_for(changes: [(Str, Str)], options: Str = "") -> Text {
   var printed = ""
   with_mission(changes, () => {
-    result = run_command("sat.json")
+    result = run_command("sat.json {options}")
     expect result.exit_code == 0 and result.stderr == ""
     printed = result.stdout
   })
@@ -377,7 +377,7 @@ test "a replay that's too fast for the step is named" with scenarios {
 }
 
 test "a release's number is a whole number from 1 to 10000" with scenarios {
-  option = "--replay"
+  option = each("--replay", "--releases")
   with_mission([("7200", "0.1")], () => {
     for number in ["0", "-1", "10001", "2.5", "1e2", "0x10", "1_0", "ten", ""] {
       result = run_command("sat.json {option} {number}")
@@ -387,5 +387,107 @@ test "a release's number is a whole number from 1 to 10000" with scenarios {
     for number in [1, 10_000] {
       expect run_command("sat.json {option} {number}").exit_code == 0
     }
+  })
+}
+
+test "many releases are summed up in two percentages and the worst" with scenarios {
+  expect printed_for([long_steps, ("7200", "5400")], "--releases 20") == """
+    Releases settled: 20 of 20, from 10.050 deg/s.
+    50% had settled by 2763 s (46.0 min, 0.49 orbits).
+    95% had settled by 4298 s (71.6 min, 0.76 orbits).
+    The worst was release 17, which settled at 4353 s (72.5 min, 0.77 orbits).\n
+    """
+}
+
+test "unsettled releases count, and the mission's own angles don't" with scenarios {
+  changes = [
+    long_steps,
+    ("7200", "3600"),
+    (`"spin_deg_s"`, `"roll_pitch_yaw_deg": [10, 20, 30], "spin_deg_s"`),
+    (`"altitude_km"`, `"start_deg": 45, "altitude_km"`),
+    (`"tilt_deg"`, `"pole_longitude_deg": 200, "tilt_deg"`),
+  ]
+
+  expect printed_for(changes, "--releases 21") == """
+    Releases settled: 14 of 21, from 10.050 deg/s.
+    50% had settled by 2763 s (46.0 min, 0.49 orbits).
+    Fewer than 95% settled in 3600 s.
+    The worst was release 17, which did not settle, and ended at 0.812 deg/s.
+    Cut off during a first hold: 1.\n
+    """
+}
+
+// Of its first seven releases, three don't settle, and four settle and go back to damping.
+const mixed_fortunes = [
+  (`"step_s": 0.1`, `"step_s": 2`),
+  ("0.02", "0.2"),
+  ("300", "120"),
+  (`above_deg_s": 2`, `above_deg_s": 0.7`),
+  ("7200", "3100"),
+]
+
+test "it counts the releases that were cut off, and those that went back" with scenarios {
+  expect printed_for(mixed_fortunes, "--releases 7") == """
+    Releases settled: 4 of 7, from 10.050 deg/s.
+    50% had settled by 2858 s (47.6 min, 0.50 orbits).
+    Fewer than 95% settled in 3100 s.
+    The worst was release 3, which did not settle, and ended at 0.726 deg/s.
+    Cut off during a first hold: 1.
+    Settled, but went back to damping: 4.\n
+    """
+}
+
+test "if no release settles, it gives the duration in whole steps" with scenarios {
+  changes = [("7200", "1000"), (`"step_s": 0.1`, `"step_s": 0.3`)]
+  expect printed_for(changes, "--releases 3") == """
+    Releases settled: 0 of 3, from 10.050 deg/s.
+    Fewer than 50% settled in 1000.2 s.
+    Fewer than 95% settled in 1000.2 s.
+    The worst was release 3, which did not settle, and ended at 4.573 deg/s.
+    Cut off during a first hold: 1.\n
+    """
+}
+
+test "if every release settles at 0 s, the first is the worst" with scenarios {
+  changes = [long_steps, ("[6, -4, 7]", "[0, 0, 0.1]"), ("7200", "300")]
+  expect printed_for(changes, "--releases 4") == """
+    Releases settled: 4 of 4, from 0.100 deg/s.
+    50% had settled by 0 s (0.0 min, 0.00 orbits).
+    95% had settled by 0 s (0.0 min, 0.00 orbits).
+    The worst was release 1, which settled at 0 s (0.0 min, 0.00 orbits).\n
+    """
+}
+
+test "releases that are too fast for the step exit with 2, and name the first" with scenarios {
+  spin = each("[0, 0, 200]", "[1e12, 1e12, 1e12]")
+  with_mission([long_steps, ("[6, -4, 7]", spin), ("7200", "100")], () => {
+    expect run_command("sat.json --releases 5") == CommandResult {
+      exit_code: 2,
+      stderr: "detumble: release 1: at 0 s, the satellite could turn over 180 deg in one step, "
+        + "so shorten step_s\n",
+    }
+  })
+}
+
+// At these spins, only a release whose wobble speeds it up is too fast. At 163 deg/s, release 5
+// stops sooner than release 1 does.
+test "the lowest release that's too fast is named, as its replay names it" with scenarios {
+  (spin, lowest) = each((160, 5), (163, 1))
+  with_mission([long_steps, ("[6, -4, 7]", "[0, 0, {spin}]"), ("7200", "10")], () => {
+    for number in 1..lowest {
+      expect run_command("sat.json --replay {number} -o replays").exit_code == 0
+    }
+
+    result = run_command("sat.json --releases 20")
+    expect result.exit_code == 2 and result.stderr.contains("release {lowest}:")
+    expect result == run_command("sat.json --replay {lowest}")
+  })
+}
+
+test "--releases and --replay together are a bad command line" with scenarios {
+  with_mission([long_steps, ("7200", "5400")], () => {
+    result = run_command("sat.json --releases 20 --replay 17")
+    expect result.exit_code == 2 and result.stdout == ""
+    expect result.stderr.contains("--releases and --replay can't be used together")
   })
 }

@@ -1,6 +1,7 @@
 // The text that the command prints.
 import ./mission { Mission }
 import ./simulation { Outcome, has_every_switch, has_right_ending }
+import ./sweep { Percentage, Trial }
 import ./switching { is_held, is_hold_start }
 import ./timing { Seconds, show }
 
@@ -90,6 +91,43 @@ fn headline(mission: Mission, outcome: Outcome) -> Text {
   } else {
     "Rates first settled at {settled}, but rose again."
   }
+}
+
+// Sums up releases 1 to N of the mission.
+pub fn write_spread(mission: Mission, trials: [Trial]) -> Text {
+  settled = trials.count(trial => trial.settled is not none)
+  spin = mission.total_spin_deg_s.to_fixed(3)
+  var text = "Releases settled: {settled} of {trials.size}, from {spin} deg/s.\n"
+  for percentage in sweep.percentages { text.add(percentage_line(mission, trials, percentage)) }
+  text.add(worst_line(mission, sweep.worst(trials)))
+
+  cut_off = trials.count(trial => trial.is_cut_off())
+  if cut_off > 0 { text.add("Cut off during a first hold: {cut_off}.\n") }
+
+  went_back = trials.count(trial => trial.went_back())
+  if went_back > 0 {
+    text.add("Settled, but went back to damping: {went_back}.\n")
+  }
+
+  text
+}
+
+fn percentage_line(mission: Mission, trials: [Trial], percentage: Percentage) -> Text {
+  if sweep.settled_by(trials, percentage) is some(time) {
+    "{percentage}% had settled by {in_context(time, mission)}.\n"
+  } else {
+    "Fewer than {percentage}% settled in {show(mission.duration())}.\n"
+  }
+}
+
+fn worst_line(mission: Mission, worst: Trial) -> Text {
+  ending = if worst.settled is some(time) {
+    "settled at {in_context(time, mission)}"
+  } else {
+    "did not settle, and ended at {show_rate(worst.final_rate)}"
+  }
+
+  "The worst was release {worst.number}, which {ending}.\n"
 }
 
 fn in_context(time: Seconds, mission: Mission) -> Text {
