@@ -13,7 +13,7 @@ import ./timing
 // Simulates a satellite's magnetic detumbling, prints when its rates settle, and plots the run.
 data Options {
   mission: cli.File,  // a JSON file that describes the satellite, its orbit and its controller
-  out: cli.File?,  // the folder for the plots, which is ./plots if this is left out
+  out: cli.File?,  // the folder to save in, which is ./plots if this is left out
   releases: release.Number?,  // run releases 1 to N, and sum up when they settle
   replay: release.Number?,  // run release K alone
 } where releases is none or replay is none, "--releases and --replay can't be used together"
@@ -25,7 +25,7 @@ Options is cli.Cli {
 fn detumble(mission_file: Path, folder: Path, options: Options) {
   plan = mission.parse(io.read(mission_file))
   if options.releases is some(count) {
-    run_many(plan, count)
+    run_many(plan, count, folder)
   } else if options.replay is some(number) {
     run_one(plan.with_release(plan.release(number)), folder)
   } else {
@@ -46,9 +46,12 @@ fn run_one(plan: Mission, folder: Path) {
   }
 }
 
-fn run_many(plan: Mission, count: release.Number) {
+fn run_many(plan: Mission, count: release.Number, folder: Path) {
   trials = sweep.run(plan, count)
   io.write_stdout(report.write_spread(plan, trials))
+
+  io.make_folders(folder)
+  io.save("{folder}/releases.csv", report.write_csv(trials))
 }
 
 fn main() -> u8 {

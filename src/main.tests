@@ -1,7 +1,7 @@
 import server/scenarios { CommandResult, read_file, run_command, write_file }
 import ./drawing { Drawing }
 import ./model { Entries }
-import ./samples { cubesat }
+import ./samples { cubesat, pasted }
 
 const long_steps = (`"step_s": 0.1`, `"step_s": 1`)
 
@@ -481,6 +481,7 @@ test "the lowest release that's too fast is named, as its replay names it" with 
     result = run_command("sat.json --releases 20")
     expect result.exit_code == 2 and result.stderr.contains("release {lowest}:")
     expect result == run_command("sat.json --replay {lowest}")
+    expect read_file("plots/releases.csv") is none
   })
 }
 
@@ -489,5 +490,38 @@ test "--releases and --replay together are a bad command line" with scenarios {
     result = run_command("sat.json --releases 20 --replay 17")
     expect result.exit_code == 2 and result.stdout == ""
     expect result.stderr.contains("--releases and --replay can't be used together")
+  })
+}
+
+// Returns the cells of each row of releases.csv, below its header.
+fn saved_rows(folder: Str = "plots") -> List<List<Text>> {
+  text = read_file("{folder}/releases.csv") else panic("releases.csv is missing")
+  text.lines()[1..].map(row => row.split(',').map(cell => Text(cell)))
+}
+
+test "a replay, and the mission with a row pasted in, give that row's results" with scenarios {
+  with_mission(mixed_fortunes, () => {
+    expect run_command("sat.json --releases 7 -o runs/first").exit_code == 0
+    rows = saved_rows("runs/first")
+    expect rows.map(row => row[0]).join(" ") == "1 2 3 4 5 6 7"
+    for row in rows {
+      [number, .., settled, switches, rate] = row else panic("a row is short")
+      replay = run_command("sat.json --replay {number}").stdout
+      expect replay.contains(
+        if settled == "" { "did not settle" } else { "settled at {settled} s" }
+      )
+      expect "{replay.count("Switched")}" == switches
+      expect replay.contains("the rate is {rate} deg/s")
+
+      write_file("pasted.json", pasted(cubesat(mixed_fortunes), row.join(",")))
+      expect run_command("pasted.json").stdout == replay
+    }
+  })
+}
+
+test "if the releases can't be saved, it still prints the answer, and exits with 1" with scenarios {
+  with_mission([("7200", "10")], () => {
+    result = run_command("sat.json --releases 2 -o sat.json/plots")
+    expect result.exit_code == 1 and result.stdout.starts_with("Releases settled: 0 of 2")
   })
 }

@@ -1,4 +1,4 @@
-// The text that the command prints.
+// The text that the command prints, and the table of releases that it saves.
 import ./mission { Mission }
 import ./simulation { Outcome, has_every_switch, has_right_ending }
 import ./sweep { Percentage, Trial }
@@ -58,7 +58,9 @@ pub fn write(mission: Mission, outcome: Outcome) -> Text {
   text
 }
 
-fn show_rate(rate: F64) -> Text { "{rate.to_degrees().to_fixed(3)} deg/s" }
+fn rate_figure(rate: F64) -> Text { rate.to_degrees().to_fixed(3) }
+
+fn show_rate(rate: F64) -> Text { "{rate_figure(rate)} deg/s" }
 
 fn hold_line(since: Seconds, until: Seconds) -> Text {
   "The rate has been under the settle threshold since {show(since)}, "
@@ -128,6 +130,21 @@ fn worst_line(mission: Mission, worst: Trial) -> Text {
   }
 
   "The worst was release {worst.number}, which {ending}.\n"
+}
+
+pub fn write_csv(trials: [Trial]) -> Text {
+  "release,spin_x_deg_s,spin_y_deg_s,spin_z_deg_s,start_deg,roll_deg,pitch_deg,yaw_deg,"
+    + "pole_longitude_deg,settled_s,switches,final_rate_deg_s\n"
+    + trials.map(trial => csv_row(trial)).join("")
+}
+
+// The release's figures aren't rounded, so that a mission file reads them back exactly.
+fn csv_row(trial: Trial) -> Text {
+  (spin, angles) = (trial.figures.spin_deg_s, trial.figures.roll_pitch_yaw_deg)
+  settled = if trial.settled is some(time) { timing.figure(time) } else { "" }
+  "{trial.number},{spin.x},{spin.y},{spin.z},{trial.figures.start_deg},"
+    + "{angles.x},{angles.y},{angles.z},{trial.figures.pole_longitude_deg},"
+    + "{settled},{trial.switches},{rate_figure(trial.final_rate)}\n"
 }
 
 fn in_context(time: Seconds, mission: Mission) -> Text {

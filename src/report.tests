@@ -1,5 +1,7 @@
 import vectors { vec3 }
 import ./model { Entries }
+import ./release
+import ./samples { cubesat, pasted, trial }
 
 // Returns the report's lines, and each step's total rate in degrees a second.
 fn fly(entries: Entries) -> (List<Text>, List<F64>) {
@@ -58,5 +60,32 @@ test "run to the hold's reported end, a mission switches just then if its rate s
     expect new_switches == ["Switched to pointing at {end} s."]
   } else {
     expect new_switches.is_empty()
+  }
+}
+
+test "the table has a header, and a row with each release's figures and results" {
+  figures = release.Release {
+    spin_deg_s: vec3(1.0, -2.0, 0.1 + 0.2),
+    start_deg: 4.0,
+    roll_pitch_yaw_deg: vec3(5.0, -6.5, 7.0),
+    pole_longitude_deg: 8.0,
+  }
+
+  trials = [Trial { ..trial(1, 12.5), figures, switches: 3 }, Trial { ..trial(2, none), figures }]
+  expect write_csv(trials) == """
+    release,spin_x_deg_s,spin_y_deg_s,spin_z_deg_s,start_deg,roll_deg,pitch_deg,yaw_deg,pole_longitude_deg,settled_s,switches,final_rate_deg_s
+    1,1,-2,0.30000000000000004,4,5,-6.5,7,8,12.5,3,0.573
+    2,1,-2,0.30000000000000004,4,5,-6.5,7,8,,0,0.573\n
+    """
+}
+
+test "every release's row, pasted into the mission, gives exactly that release" {
+  source =
+    cubesat([("[6, -4, 7]", each("[6, -4, 7]", "[0, 0, 0]", "[0, 1e-12, 0]", "[1e8, 0, 3]"))])
+  plan = mission.parse(source)
+  for number in 1..=10_000 {
+    figures = plan.release(number)
+    row = csv_row(Trial { ..trial(number, none), figures })
+    expect mission.parse(pasted(source, row)) == plan.with_release(figures)
   }
 }

@@ -4,7 +4,9 @@ pub type Seconds = Decimal(6)
 
 pub fn to_float(time: Seconds) -> F64 { F64(time.units) / 1e6 }
 
-pub fn show(time: Seconds) -> Text { "{time.text().without_trailing_zeros()} s" }
+pub fn figure(time: Seconds) -> Text { time.text().without_trailing_zeros() }
+
+pub fn show(time: Seconds) -> Text { "{figure(time)} s" }
 
 // Returns the fewest whole steps that cover `span`.
 pub fn whole_steps(span: Seconds, step: Seconds) -> Int {
