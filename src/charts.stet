@@ -1,8 +1,9 @@
-// Records a run, and lays it out as the three plots.
+// Records a run, and lays it out as the three plots. Many releases get one plot between them.
 import ./control { Mode }
 import ./mission { Mission }
 import ./plot { Level, Mark, Panel, Plot }
 import ./simulation { ModeChange, Sample }
+import ./sweep { Trial }
 import ./timing
 import ./trace { Point, Trace }
 
@@ -92,4 +93,41 @@ fn Recording.command_panel(self, axis: BodyAxis, mission: Mission) -> Panel {
       Level { value: limit, label: "+saturation" },
     ],
   }
+}
+
+pub fn settled_plot(mission: Mission, trials: [Trial]) -> Plot {
+  duration = timing.to_float(mission.duration())
+  panel = Panel {
+    label: "Releases settled (%)",
+    color: "#1d3557",
+    points: stairs(trials, duration),
+    reach: 100.0,
+  }
+
+  marks = sweep.percentages.filter_map(percentage => {
+    time = try sweep.settled_by(trials, percentage)
+    Mark {
+      time: timing.to_float(time),
+      label: "{percentage}% by {timing.show(time)}",
+      color: mark_color(:pointing),
+    }
+  })
+
+  Plot { title: "Releases settled", duration, panels: [panel], marks }
+}
+
+// The percentage of all the trials that had settled. It rises straight up at each settling time.
+fn stairs(trials: [Trial], duration: F64) -> List<Point> {
+  var points: List<Point> = [Point { time: 0.0, value: 0.0 }]
+  var settled = 0, percentage = 0.0
+  for tied in sweep.settling_times(trials).chunks_by(time => time) {
+    time = timing.to_float(tied[0])
+    points.push(Point { time, value: percentage })
+    settled += tied.size
+    percentage = F64(100 * settled) / F64(trials.size)
+    points.push(Point { time, value: percentage })
+  }
+
+  points.push(Point { time: duration, value: percentage })
+  points
 }

@@ -1,6 +1,6 @@
 import vectors { vec3 }
 import ./drawing
-import ./samples { cubesat }
+import ./samples { cubesat, trial }
 
 test "each plot shows its own quantity, in its own units, with the switch marked" {
   plan = mission.parse(cubesat())
@@ -109,4 +109,27 @@ test "any mission is either refused or plotted in full" (n: [Amount; 13], pace: 
     svg = chart.plot.svg()
     expect not svg.contains("NaN") and not svg.contains("Infinity")
   }
+}
+
+// Plots releases that settle at these seconds of a run of 10 s, and reads the plot back.
+fn expect_settlings_shown(seconds: [Second?]) -> drawing.Drawing {
+  plan = mission.parse(cubesat([("7200", "10")]))
+  trials = List.filled_by(seconds.size, i => trial(i + 1, seconds[i].map(at => timing.Seconds(at))))
+  shown = drawing.read_plot(settled_plot(plan, trials).svg())
+  shown.expect_stairs("Releases settled (%)", seconds.map(time => time.map(at => F64(at))), 10.0)
+  shown
+}
+
+type Second = Int where 0 <= it <= 10
+type Settlings = List<Second?> where 1 <= it.size <= 100
+
+test "the stairs show any settlings, as a share of all the releases" (seconds: Settlings) {
+  _ = expect_settlings_shown(seconds)
+}
+
+test "a percentage is marked only if it was reached" {
+  expect_settlings_shown([none, none]).expect_marks([])
+  expect_settlings_shown([none, 3]).expect_marks([3.0])
+  expect_settlings_shown([10, 0]).expect_marks([0.0, 10.0])
+  expect_settlings_shown([4]).expect_marks([4.0, 4.0])
 }

@@ -141,6 +141,30 @@ pub fn Drawing.expect_curve(self, label: Str, series: [(F64, F64)]) {
   }
 }
 
+// `times` has each release's settling time, if any. The curve has to be level or upright
+// throughout.
+pub fn Drawing.expect_stairs(self, label: Str, times: [F64?], duration: F64) {
+  panel = @panel(label)
+  expect panel.values.first.value == 0.0 and panel.values.last.value == 100.0
+  expect panel.top_left.y <= panel.values.last.place
+
+  curve = panel.curve
+  expect (curve[0].x - @time.place_of(0.0)).abs() <= slack
+  expect (curve[curve.size - 1].x - @time.place_of(duration)).abs() <= slack
+  for i in 1..curve.size {
+    (from, to) = (curve[i - 1], curve[i])
+    expect (to.x == from.x and to.y <= from.y) or (to.y == from.y and to.x > from.x)
+  }
+
+  // At each settling and each corner, the stairs reach the share that had settled by then.
+  places = times.filter_map(time => time.map(seconds => @time.place_of(seconds)))
+  for x in places + curve.map(spot => spot.x) {
+    share = F64(places.count(place => place <= x + slack)) / F64(times.size)
+    top = curve.last_where(spot => spot.x <= x + slack) else panic("the curve starts at 0 s")
+    expect (top.y - panel.values.place_of(100.0 * share)).abs() <= slack
+  }
+}
+
 pub fn Drawing.expect_levels(self, label: Str, levels: [(Str, F64)]) {
   panel = @panel(label)
   expect panel.levels.size == levels.size

@@ -52,6 +52,7 @@ fn run_many(plan: Mission, count: release.Number, folder: Path) {
 
   io.make_folders(folder)
   io.save("{folder}/releases.csv", report.write_csv(trials))
+  io.save("{folder}/settled.svg", charts.settled_plot(plan, trials).svg())
 }
 
 fn main() -> u8 {

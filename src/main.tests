@@ -481,7 +481,7 @@ test "the lowest release that's too fast is named, as its replay names it" with 
     result = run_command("sat.json --releases 20")
     expect result.exit_code == 2 and result.stderr.contains("release {lowest}:")
     expect result == run_command("sat.json --replay {lowest}")
-    expect read_file("plots/releases.csv") is none
+    expect read_file("plots/releases.csv") is none and read_file("plots/settled.svg") is none
   })
 }
 
@@ -523,5 +523,22 @@ test "if the releases can't be saved, it still prints the answer, and exits with
   with_mission([("7200", "10")], () => {
     result = run_command("sat.json --releases 2 -o sat.json/plots")
     expect result.exit_code == 1 and result.stdout.starts_with("Releases settled: 0 of 2")
+  })
+}
+
+test "settled.svg shows the table's times and marks the printed ones" with scenarios {
+  with_mission([long_steps, ("7200", "4620")], () => {
+    printed = run_command("sat.json --releases 20").stdout
+    expect printed.starts_with("Releases settled: 19 of 20")
+    expect printed.contains("50% had settled by 2763 s") and printed.contains("by 4298 s")
+
+    times = saved_rows().map(row => row[9].to_float())
+    saved("settled").expect_stairs("Releases settled (%)", times, 4620.0)
+    saved("settled").expect_marks([2763.0, 4298.0])
+    svg = read_file("plots/settled.svg") else panic("settled.svg is missing")
+    expect svg.contains(">50% by 2763 s<") and svg.contains(">95% by 4298 s<")
+    for name in ["body_rates", "total_rate", "coil_commands"] {
+      expect read_file("plots/{name}.svg") is none
+    }
   })
 }

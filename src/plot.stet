@@ -23,7 +23,13 @@ pub data Level { value: F64, label: Text }
 pub data Mark { time: F64, label: Text, color: Text }
 
 // `levels` go from the lowest to the highest.
-pub data Panel { label: Text, color: Text, points: List<Point>, levels: List<Level> = [] }
+pub data Panel {
+  label: Text,
+  color: Text,
+  points: List<Point>,
+  levels: List<Level> = [],
+  reach: F64 = 0.0,  // The axis goes at least this high, however low the curve stays.
+} where reach >= 0.0
 
 // `marks` are in order of time.
 pub data Plot { title: Text, duration: F64, panels: List<Panel>, marks: List<Mark> }
@@ -56,15 +62,15 @@ pub fn Plot.svg(self) -> Text {
   image.xml() + "\n"
 }
 
-// Covers the curve and zero, with a margin.
+// Covers the curve, zero and the panel's reach, with a margin.
 fn Panel.axis(self) -> Axis {
   require @points.all(point => not point.value.is_nan())
-  claim result.covers(0.0)
+  claim result.covers(0.0) and result.covers(@reach)
   claim every point in @points { result.covers(point.value) }
 
-  var low = 0.0, high = 0.0
+  var low = 0.0, high = @reach
   for at, point in @points {
-    invariant low <= 0.0 <= high
+    invariant low <= 0.0 <= @reach <= high
     invariant every seen in @points[..at] { low <= seen.value <= high }
 
     low = min(low, point.value)
