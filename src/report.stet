@@ -115,6 +115,10 @@ pub fn write_spread(mission: Mission, trials: [Trial]) -> Text {
 }
 
 fn percentage_line(mission: Mission, trials: [Trial], percentage: Percentage) -> Text {
+  // It gives the time at which that share was first reached, unless it never was.
+  claim before in_context(time, _) { sweep.is_first_reached(time, trials, percentage) }
+  claim if in_context never called { sweep.is_first_reached(none, trials, percentage) }
+
   if sweep.settled_by(trials, percentage) is some(time) {
     "{percentage}% had settled by {in_context(time, mission)}.\n"
   } else {

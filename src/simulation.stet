@@ -26,6 +26,9 @@ pub data Outcome {
 
 // Returns the start of the first full hold, which the first switch ended.
 pub fn Outcome.settling_time(self, mission: Mission) -> Seconds? {
+  proved require has_every_switch(self, mission)
+  claim is_first_settling(result, @rates, mission)
+
   first = try @changes.first()
   first.time - mission.step * mission.rule.hold_steps
 }
@@ -183,6 +186,16 @@ fn move(edit satellite: Body, mission: Mission, command: Vec3<F64>, step: Int) {
 
 pub spec fn has_every_switch(outcome: Outcome, mission: Mission) -> Bool {
   are_at_steps(outcome.changes, switch_steps(outcome.rates, mission.rule), mission.step)
+}
+
+// Rates have a settling time if and only if they were held. It's the start of the first full hold.
+pub spec fn is_first_settling(settled: Seconds?, rates: [F64], mission: Mission) -> Bool {
+  time = settled
+    else return every start in 0..rates.size { not is_held(rates, start, mission.rule) }
+  start = time.units / mission.step.units
+  time.units == start * mission.step.units
+    and is_held(rates, start, mission.rule)
+    and every earlier in 0..start { not is_held(rates, earlier, mission.rule) }
 }
 
 pub spec fn has_right_ending(outcome: Outcome, mission: Mission) -> Bool {

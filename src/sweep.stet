@@ -3,6 +3,7 @@ import parallel
 import ./mission { Mission }
 import ./release { Release }
 import ./simulation
+import ./switching { ends_below, switch_steps }
 import ./timing { Seconds }
 
 // The releases are run in batches, so that one that's too fast doesn't wait for all the rest.
@@ -34,8 +35,21 @@ pub data ReleaseTooFast { number: release.Number, stop: simulation.TooFast }
 
 // Runs releases 1 to `count`, or fails with the lowest that's too fast for the step.
 pub fn run(mission: Mission, count: release.Number) -> List<Trial> {
+  // None is left out, and each depends only on the mission and its own number.
+  claim if succeeds { result.size == count }
+  claim if succeeds {
+    every i, trial in result {
+      run_trial(mission, i + 1) returns alone and identical(trial, alone)
+    }
+  }
+
   var trials = List<Trial>()
   while trials.size < count {
+    invariant trials.size <= count
+    invariant every i, trial in trials {
+      run_trial(mission, i + 1) returns alone and identical(trial, alone)
+    }
+
     done = trials.size
     trials.append(
       parallel.filled_by(min(batch_size, count - done), i => run_trial(mission, done + i + 1))
@@ -46,6 +60,17 @@ pub fn run(mission: Mission, count: release.Number) -> List<Trial> {
 }
 
 fn run_trial(mission: Mission, number: release.Number) -> Trial {
+  // Its results are those of the run that its figures give.
+  claim if succeeds {
+    last simulation.run(plan, _) returned outcome
+      and result.number == number
+      and identical(plan, mission.with_release(result.figures))
+      and simulation.is_first_settling(result.settled, outcome.rates, plan)
+      and result.switches == switch_steps(outcome.rates, mission.rule).size
+      and result.is_cut_off()
+        == (result.settled is none and ends_below(outcome.rates, 1, mission.rule.settle_below))
+  }
+
   figures = mission.release(number)
   plan = mission.with_release(figures)
   outcome = simulation.run(plan, _ => {}) catch simulation.TooFast(stop) {
@@ -64,24 +89,78 @@ fn run_trial(mission: Mission, number: release.Number) -> Trial {
 
 // Returns the times of the trials that settled, earliest first.
 pub fn settling_times(trials: [Trial]) -> List<Seconds> {
+  claim every i in 1..result.size { result[i - 1].units <= result[i].units }
+  claim every micros: Int {
+    result.count(time => time.units <= micros) == count_by(micros, trials)
+  }
+
   trials.filter_map(trial => trial.settled).sorted()
+}
+
+// How many of the trials had settled by a time, which is in microseconds.
+spec fn count_by(micros: Int, trials: [Trial]) -> Int {
+  trials.count(trial => trial.settled is some(time) and time.units <= micros)
+}
+
+spec fn is_reached(micros: Int, trials: [Trial], percentage: Int) -> Bool {
+  count_by(micros, trials) * 100 >= percentage * trials.size
+}
+
+// The share was reached at this time and at no earlier one. With no time, it never was.
+pub spec fn is_first_reached(first: Seconds?, trials: [Trial], percentage: Int) -> Bool {
+  time = first else return every micros: Int { not is_reached(micros, trials, percentage) }
+  every micros: Int {
+    is_reached(micros, trials, percentage) == (micros >= time.units)
+  }
 }
 
 // Returns the earliest time by which this share of all the trials had settled, if they ever had.
 pub fn settled_by(trials: [Trial], percentage: Percentage) -> Seconds? {
   require not trials.is_empty()
+  claim is_first_reached(result, trials, percentage)
 
   needed = (trials.size * percentage).ceil_div(100)
-  settling_times(trials).get(needed - 1)
+  times = settling_times(trials)
+  prove every micros: Int {
+    (count_by(micros, trials) >= needed)
+      == (needed <= times.size and times[needed - 1].units <= micros)
+  } by {
+    count_of_sorted(times, micros)
+  }
+
+  times.get(needed - 1)
+}
+
+// In a sorted list, the times up to any moment are the first so many.
+proof fn count_of_sorted(times: [Seconds], micros: Int) {
+  require every i in 1..times.size { times[i - 1].units <= times[i].units }
+  claim every i, at in times {
+    (at.units <= micros) == (i < times.count(time => time.units <= micros))
+  }
+
+  if times.size > 0 { count_of_sorted(times[..times.size - 1], micros) }
 }
 
 // Returns the unsettled trial that ended fastest, or else the last to settle. Ties go to the first.
 pub fn worst(trials: [Trial]) -> Trial {
   require not trials.is_empty()
+  claim any trial in trials { identical(trial, result) }
+
+  // If the worst settled, then they all did, and none of them later.
+  claim if result.settled is some(latest) {
+    every trial in trials { trial.settled is some(time) and time <= latest }
+  }
+
+  // Otherwise no unsettled trial ended faster, by more than a billionth.
+  claim if result.settled is none {
+    every trial in trials {
+      if trial.settled is none { trial.final_rate <= result.final_rate * 1.000_000_001 }
+    }
+  }
 
   unsettled = trials.filter(trial => trial.settled is none)
   found = if unsettled.map(trial => trial.final_rate).max() is some(highest) {
-    unsettled.first_where(trial => trial.final_rate >= highest * (1.0 - tie_margin))
+    unsettled.first_where(trial => trial.final_rate * (1.0 + tie_margin) >= highest)
   } else {
     latest = settling_times(trials).last()
     trials.first_where(trial => trial.settled == latest)
