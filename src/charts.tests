@@ -1,5 +1,6 @@
 import vectors { vec3 }
 import ./drawing
+import ./report
 import ./samples { cubesat, trial }
 
 test "each plot shows its own quantity, in its own units, with the switch marked" {
@@ -83,8 +84,8 @@ table Pace | step: Str  | hold: Str | duration: Str {
   longest  | "1e12"     | "1e12"    | "1e12"
 }
 
-test "any mission is either refused or plotted in full" (n: [Amount; 13], pace: Pace) {
-  source = cubesat([
+fn extreme_mission(n: [Amount; 13], pace: Pace) -> Text {
+  cubesat([
     (`0.036, "yy": 0.033, "zz": 0.007`, "{n[0].text}, \"yy\": {n[0].text}, \"zz\": {n[1].text}"),
     ("[6, -4, 7]", "[{n[2].text}, -{n[3].text}, {n[4].text}]"),
     ("[0.2, 0.2, 0.15]", "[{n[5].text}, {n[6].text}, 0]"),
@@ -98,8 +99,10 @@ test "any mission is either refused or plotted in full" (n: [Amount; 13], pace: 
     (`"step_s": 0.1`, "\"step_s\": {pace.step}"),
     ("7200", pace.duration),
   ])
+}
 
-  plan = mission.parse(source) catch mission.Problem(_) { return }
+test "any mission is either refused or plotted in full" (n: [Amount; 13], pace: Pace) {
+  plan = mission.parse(extreme_mission(n, pace)) catch mission.Problem(_) { return }
   var recording = Recording(plan)
   outcome = simulation.run(plan, sample => recording.add(sample)) catch simulation.TooFast(_) {
     return
@@ -108,6 +111,18 @@ test "any mission is either refused or plotted in full" (n: [Amount; 13], pace: 
   for chart in recording.charts(plan, outcome.changes) {
     svg = chart.plot.svg()
     expect not svg.contains("NaN") and not svg.contains("Infinity")
+  }
+}
+
+test "any mission's releases are either refused or summed up in full" (
+  n: [Amount; 13],
+  pace: Pace,
+) {
+  plan = mission.parse(extreme_mission(n, pace)) catch mission.Problem(_) { return }
+  trials = sweep.run(plan, 3) catch sweep.ReleaseTooFast(_) { return }
+  svg = settled_plot(plan, trials).svg()
+  for text in [svg, report.write_spread(plan, trials), report.write_csv(trials)] {
+    expect not text.contains("NaN") and not text.contains("Infinity")
   }
 }
 

@@ -1,6 +1,7 @@
 #!/usr/bin/env python3
 """Runs the built program on the example and on long missions, and reads its plots back as XML."""
 import copy
+import csv
 import json
 import os
 import re
@@ -25,10 +26,10 @@ def check_ticks(labels):
     assert min(gaps) > 12 and max(gaps) - min(gaps) < 0.021, places
 
 
-def run(mission):
+def run(mission, *options):
     """Checks the plots of a run, and returns what it printed."""
     Path("mission.json").write_text(json.dumps(mission))
-    printed = subprocess.check_output([os.environ["PROGRAM"], "mission.json"], text=True)
+    printed = subprocess.check_output([os.environ["PROGRAM"], "mission.json", *options], text=True)
     for name, panels in PANELS.items():
         path = Path("plots") / name
         assert path.stat().st_size < 200_000, name
@@ -44,6 +45,50 @@ def run(mission):
 
 def final_rate(printed):
     return float(re.search(r"the rate is (\S+) deg/s", printed)[1])
+
+
+def run_releases(mission, count):
+    """Checks the percentages and the plot against the table. Returns the report and the rows."""
+    Path("mission.json").write_text(json.dumps(mission))
+    command = [os.environ["PROGRAM"], "--releases", str(count), "mission.json"]
+    printed = subprocess.check_output(command, text=True)
+    rows = list(csv.DictReader(Path("plots/releases.csv").read_text().splitlines()))
+    assert [int(row["release"]) for row in rows] == list(range(1, count + 1))
+
+    times = [Fraction(row["settled_s"]) for row in rows if row["settled_s"]]
+    assert printed.startswith(f"Releases settled: {len(times)} of {count},"), printed
+    reached = dict(re.findall(r"(\d+)% had settled by (\S+) s", printed))
+    for percentage in (50, 95):
+        needed = Fraction(percentage * count, 100)
+        assert (str(percentage) in reached) == (len(times) >= needed), printed
+        if len(times) >= needed:
+            by = Fraction(reached[str(percentage)])
+            assert sum(time < by for time in times) < needed <= sum(time <= by for time in times)
+
+    image = ElementTree.parse("plots/settled.svg").getroot()
+    percent_axis, time_axis = image.findall(f"{SVG}g[@class='ticks']")
+    check_ticks(list(percent_axis))
+    check_ticks(list(time_axis))
+    assert percent_axis[-1].text == "100"
+    assert len(image.findall(f"{SVG}g/{SVG}path[@class='mark']")) == len(reached)
+    return printed, rows
+
+
+def check_replay(mission, row):
+    """A row's replay, and the mission with the row pasted in, both give that row's results."""
+    printed = run(mission, "--replay", row["release"])
+    assert (f"settled at {row['settled_s']} s" if row["settled_s"] else "did not settle") in printed
+    assert printed.count("Switched") == int(row["switches"]), (printed, row)
+    assert final_rate(printed) == float(row["final_rate_deg_s"]), (printed, row)
+
+    pasted = copy.deepcopy(mission)
+    pasted["satellite"].update(
+        spin_deg_s=[float(row[f"spin_{axis}_deg_s"]) for axis in "xyz"],
+        roll_pitch_yaw_deg=[float(row[f"{angle}_deg"]) for angle in ("roll", "pitch", "yaw")],
+    )
+    pasted["orbit"]["start_deg"] = float(row["start_deg"])
+    pasted["field"]["pole_longitude_deg"] = float(row["pole_longitude_deg"])
+    assert run(pasted) == printed
 
 
 # The example in README.md.
@@ -67,3 +112,26 @@ dead["satellite"] = {
 dead["controller"].update(settle_below_deg_s=130, resume_above_deg_s=200)
 printed = run({**dead, "step_s": 1, "duration_s": 86_400})
 assert printed.startswith("Rates did not settle") and final_rate(printed) == 130, printed
+
+# The hundred releases in README.md.
+printed, rows = run_releases(EXAMPLE, 100)
+assert printed == (
+    "Releases settled: 100 of 100, from 10.050 deg/s.\n"
+    "50% had settled by 2782.2 s (46.4 min, 0.49 orbits).\n"
+    "95% had settled by 4207.5 s (70.1 min, 0.74 orbits).\n"
+    "The worst was release 17, which settled at 4436.6 s (73.9 min, 0.78 orbits).\n"
+)
+check_replay(EXAMPLE, rows[16])
+
+# The most releases that are allowed, of a quick mission that not all of them finish.
+quick = copy.deepcopy(EXAMPLE)
+quick["satellite"]["spin_deg_s"] = [1, 0, 0]
+quick.update(step_s=2, duration_s=1500)
+_, rows = run_releases(quick, 10_000)
+assert run_releases(quick, 300)[1] == rows[:300]
+check_replay(quick, rows[-1])
+
+# Pointing is chaotic over days, which would magnify any difference between a row and its replay.
+week = {**EXAMPLE, "step_s": 1, "duration_s": 7 * 86_400}
+for row in run_releases(week, 2)[1]:
+    check_replay(week, row)
