@@ -1,6 +1,5 @@
 // How a satellite leaves its launcher, and a numbered series of releases that's spread evenly over
 // every spin axis, attitude and place in the orbit.
-import arrays
 import vectors { Vec3, vec3 }
 
 pub type Number = Int where 1 <= it <= 10_000, "must be from 1 to 10000"
@@ -14,7 +13,9 @@ pub data Release {
 }
 
 pub fn numbered(number: Number, total_spin_deg_s: F64) -> Release {
-  [a, b, c, d, e, f, g] = arrays.map([2, 3, 5, 7, 11, 13, 17], base => mirrored(number, base))
+  (a, b, c) = (mirrored(number, 2), mirrored(number, 3), mirrored(number, 5))
+  (d, e, f) = (mirrored(number, 7), mirrored(number, 11), mirrored(number, 13))
+  g = mirrored(number, 17)
   z = 1.0 - 2.0 * a
   across = total_spin_deg_s * (1.0 - z * z).sqrt()
   around = (360.0 * b).to_radians()
