@@ -1,7 +1,10 @@
 # Notes
 
 ## Open questions
-None.
+- Should a mission be refused if a coil's saturation isn't a whole multiple of its resolution? The
+  nearest multiple can then be past the saturation, which rule 2 forbids. For now it's accepted, and the
+  coil stops at the last multiple within its saturation. So one whose resolution is over its saturation
+  is always off.
 
 ## Rules that must always hold
 1. The attitude's length is within 1e-12 of one, after every step.
@@ -20,6 +23,8 @@ None.
     exactly its row's settling time, switches and final rate.
 11. A percentage's time never flatters: at least that share of all N releases had settled by then, and
     fewer at any earlier time. An unsettled release is never left out, or counted as settled.
+12. A coil that has a resolution is only ever given a whole multiple of it.
+13. A mission with no resolutions, or three zeros, has no command rounded, not even in its last digit.
 
 ## Other rules
 - Pointing turns the body's +z axis along the local magnetic field.
@@ -46,6 +51,12 @@ None.
   first step has no earlier reading, so it doesn't damp.
 - The plot joins the coil commands by straight lines, though each is held for its step.
 - Each coil is cut off at its own saturation, so a saturated command may change direction.
+- In every step and both modes, a coil with a resolution is given the whole multiple of it that's nearest
+  to the whole command, among those within its saturation. Halfway goes away from zero, and nothing is
+  carried to the next step. Those commands move the satellite and are plotted, in every kind of run.
+- A figure within one part in 1e15 of a multiple, or of halfway between two, counts as exactly that. So a
+  saturation of 0.15 is three times 0.05, and a command of 0.15 is halfway from 0.1 to 0.2.
+- A resolution is 0, for a coil that isn't rounded, or from 1e-12 to 1e12.
 - A run stops with exit code 2, and saves nothing, if the satellite could turn over 180° against the
   field in one step. Shorter turns are integrated in substeps, so `step_s` is the controller's period
   and needn't be small for accuracy. With `--releases` the message names the lowest such release, and
