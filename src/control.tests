@@ -17,6 +17,19 @@ test "damping never adds energy in a steady field, however the coils saturate" (
   expect coils.command.cross(field).dot(rate) <= 1e-18
 }
 
+test "damping never adds energy in a steady field, however its commands are rounded" (
+  spin: [i8; 3],
+  direction: [i8; 3],
+  strengths: [i8; 3],
+  resolutions: [i8; 3],
+) {
+  rate = scaled(spin, 0.01)
+  field = scaled(direction, 1e-6)
+  var coils = Coils.off(scaled(strengths, 0.01).abs(), scaled(resolutions, 0.003).abs())
+  coils.drive(wanted_moment(:damping, gains, field, field.cross(rate)))
+  expect coils.command.cross(field).dot(rate) <= 1e-18
+}
+
 test "pointing turns +z toward the field, and then lets the coils rest" {
   field = vec3(30e-6, 0.0, 0.0)
   torque = wanted_moment(:pointing, gains, field, still).cross(field)
