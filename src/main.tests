@@ -542,3 +542,96 @@ test "settled.svg shows the table's times and marks the printed ones" with scena
     }
   })
 }
+
+// These give the example's coils a resolution. The first has just forward, off and reverse.
+const three_levels = ("0.15]", `0.15], "coil_resolution_a_m2": [0.2, 0.2, 0.15]`)
+const fine_levels = ("0.15]", `0.15], "coil_resolution_a_m2": [0.01, 0.01, 0.01]`)
+
+test "a fine driver settles, and its commands are rounded while pointing too" with scenarios {
+  changes = [
+    fine_levels,
+    long_steps,
+    ("[6, -4, 7]", "[0.5, -0.5, 2]"),
+    ("300", "60"),
+    ("7200", "800"),
+  ]
+  expect printed_for(changes) == """
+    Rates settled at 258 s (4.3 min, 0.05 orbits).
+    Switched to pointing at 318 s.
+    At 800 s the rate is 0.335 deg/s, and +z is 76.8 deg from the field.\n
+    """
+}
+
+test "with just forward, off and reverse, the example doesn't settle" with scenarios {
+  expect printed_for([three_levels])
+    == "Rates did not settle in 7200 s.\nAt 7200 s the rate is 0.799 deg/s.\n"
+  expect printed_for([three_levels, long_steps, ("7200", "3000")])
+    == "Rates did not settle in 3000 s.\nAt 3000 s the rate is 1.388 deg/s.\n"
+}
+
+test "one coil may be left unrounded" with scenarios {
+  expect printed_for([
+    ("0.15]", `0.15], "coil_resolution_a_m2": [0, 0.1, 0.075]`),
+    ("[6, -4, 7]", "[1, -2, 1.5]"),
+    (`"step_s": 0.1`, `"step_s": 0.5`),
+    ("7200", "600"),
+  ]) == "Rates did not settle in 600 s.\nAt 600 s the rate is 0.922 deg/s.\n"
+}
+
+test "a pointing gain under half the resolution may do nothing" with scenarios {
+  expect printed_for([
+    ("0.15]", `0.15], "coil_resolution_a_m2": [0.05, 0.05, 0.075]`),
+    ("[6, -4, 7]", `[0, 0, 0], "roll_pitch_yaw_deg": [70, 20, 0]`),
+    long_steps,
+    ("300", "10"),
+    ("7200", "300"),
+  ]) == """
+    Rates settled at 0 s (0.0 min, 0.00 orbits).
+    Switched to pointing at 10 s.
+    At 300 s the rate is 0.000 deg/s, and +z is 91.2 deg from the field.\n
+    """
+}
+
+test "many releases and a replay use the rounded commands" with scenarios {
+  changes = [
+    ("0.15]", `0.15], "coil_resolution_a_m2": [0.025, 0.025, 0.075]`),
+    ("[6, -4, 7]", "[2, 0, 0]"),
+    long_steps,
+    ("300", "60"),
+    ("7200", "1500"),
+  ]
+
+  expect printed_for(changes, "--releases 5") == """
+    Releases settled: 4 of 5, from 2.000 deg/s.
+    50% had settled by 897 s (14.9 min, 0.16 orbits).
+    Fewer than 95% settled in 1500 s.
+    The worst was release 3, which did not settle, and ended at 0.718 deg/s.\n
+    """
+  expect printed_for(changes, "--replay 3")
+    == "Rates did not settle in 1500 s.\nAt 1500 s the rate is 0.718 deg/s.\n"
+}
+
+test "a bad resolution exits with 2, and names the entry" with scenarios {
+  figures = each("[0.01, -0.01, 0.01]", "[0.01, 0.01]")
+  with_mission([("0.15]", "0.15], \"coil_resolution_a_m2\": {figures}")], () => {
+    result = run_command("sat.json")
+    expect result.exit_code == 2 and result.stdout == ""
+    expect result.stderr.contains("coil_resolution_a_m2")
+  })
+}
+
+test "three zeros print and save the same as no resolutions" with scenarios {
+  (options, names) = each(
+    ("", "body_rates.svg total_rate.svg coil_commands.svg"),
+    ("--releases 2", "releases.csv settled.svg"),
+  )
+
+  with_mission(mixed_fortunes, () => {
+    zeros = cubesat(mixed_fortunes).replace("0.15]", `0.15], "coil_resolution_a_m2": [0, 0, 0]`)
+    write_file("zeros.json", zeros)
+    expect run_command("zeros.json -o zeros {options}") == run_command("sat.json {options}")
+    for name in names.words() {
+      expect read_file("zeros/{name}") is some(text) and read_file("plots/{name}") == text
+    }
+  })
+}

@@ -49,6 +49,7 @@ const tie_margin = 1e-9
 type Signed = F64 where -1e12 <= it <= 1e12, "must be from -1e12 to 1e12"
 type NonNegative = F64 where 0.0 <= it <= 1e12, "must be from 0 to 1e12"
 type Positive = F64 where 1e-12 <= it <= 1e12, "must be from 1e-12 to 1e12"
+type Resolution = F64 where it == 0.0 or 1e-12 <= it <= 1e12, "must be 0, or from 1e-12 to 1e12"
 type Span = Seconds where 0 <= it <= 1_000_000_000_000, "must be from 0 to 1e12"
 pub type Step = Seconds where 0 < it <= 1_000_000_000_000, "must be from 0.000001 to 1e12"
 type HalfTurn = F64 where 0.0 <= it <= 180.0, "must be from 0 to 180"
@@ -67,6 +68,7 @@ data SatelliteSection {
   spin_deg_s: [Signed; 3],
   roll_pitch_yaw_deg: [Signed; 3] = [0.0, 0.0, 0.0],
   coil_saturation_a_m2: [NonNegative; 3],
+  coil_resolution_a_m2: [Resolution; 3] = [0.0, 0.0, 0.0],
 }
 
 data Tensor {
@@ -105,10 +107,9 @@ pub fn parse(source: [u8]) -> Mission {
   }
 
   file = json.decode_strict<MissionFile>(source)
-  [x, y, z] = file.satellite.coil_saturation_a_m2
   Mission {
     body: file.satellite.body(),
-    coils: Coils.off(vec3(x, y, z)),
+    coils: file.satellite.coils(),
     field: Field { orbit: file.orbit.to_si(), dipole: file.field.to_si() },
     gains: file.controller.gains(),
     rule: file.controller.rule(file.step_s),
@@ -137,6 +138,12 @@ fn radians(degrees: Vec3<F64>) -> Vec3<F64> { degrees.map(angle => angle.to_radi
 fn SatelliteSection.body(self) -> Body {
   inertia = Inertia.of(@inertia_kg_m2.matrix()) else fail Problem.unreal_inertia
   released_body(inertia, vector(@spin_deg_s), vector(@roll_pitch_yaw_deg))
+}
+
+fn SatelliteSection.coils(self) -> Coils {
+  [x, y, z] = @coil_saturation_a_m2
+  [gap_x, gap_y, gap_z] = @coil_resolution_a_m2
+  Coils.off(vec3(x, y, z), vec3(gap_x, gap_y, gap_z))
 }
 
 fn released_body(inertia: Inertia, spin_deg_s: Vec3<F64>, roll_pitch_yaw_deg: Vec3<F64>) -> Body {

@@ -71,3 +71,24 @@ test "a hold that's negative or finer than a microsecond is refused, and not cut
   expect refusal("300", "0.1000004")
     == `"controller.hold_s": must have at most 6 digits after the point`
 }
+
+fn resolution_refusal(entry: Str) -> Text {
+  refusal("0.15]", "0.15], \"coil_resolution_a_m2\": {entry}")
+}
+
+test "the resolutions are read in order, and are 0 if they're left out" {
+  mission = parse(cubesat([("0.15]", `0.15], "coil_resolution_a_m2": [0.01, 0, 0.075]`)]))
+  expect mission.coils.resolution == vec3(0.01, 0.0, 0.075)
+  expect parse(cubesat()).coils.resolution == vec3(0.0, 0.0, 0.0)
+}
+
+test "a resolution is 0, or from 1e-12 to 1e12" {
+  expect resolution_refusal("[0, 1e-12, 1e12]") == "accepted"
+  expect resolution_refusal("[0, {each("-0.01", "9e-13", "1e-300", "1.1e12", `"NaN"`)}, 0]")
+    == `"satellite.coil_resolution_a_m2[1]": must be 0, or from 1e-12 to 1e12`
+}
+
+test "anything but a list of three resolutions is refused by name" {
+  entry = each("[]", "[1, 1]", "[1, 1, 1, 1]", "1", "null", `{}`, "[1, null, 1]", `[1, "1", 1]`)
+  expect resolution_refusal(entry).starts_with(`"satellite.coil_resolution_a_m2`)
+}
