@@ -102,7 +102,20 @@ fn extreme_mission(n: [Amount; 13], pace: Pace) -> Text {
 }
 
 test "any mission is either refused or plotted in full" (n: [Amount; 13], pace: Pace) {
-  plan = mission.parse(extreme_mission(n, pace)) catch mission.Problem(_) { return }
+  expect_refused_or_plotted(extreme_mission(n, pace))
+}
+
+test "any mission with resolutions is either refused or plotted in full" (
+  n: [Amount; 13],
+  pace: Pace,
+  gaps: [Amount; 3],
+) {
+  entry = "\"coil_resolution_a_m2\": [{gaps[0].text}, {gaps[1].text}, {gaps[2].text}]"
+  expect_refused_or_plotted(extreme_mission(n, pace).replace(`"spin`, "{entry}, \"spin"))
+}
+
+fn expect_refused_or_plotted(source: Str) {
+  plan = mission.parse(source) catch mission.Problem(_) { return }
   var recording = Recording(plan)
   outcome = simulation.run(plan, sample => recording.add(sample)) catch simulation.TooFast(_) {
     return

@@ -317,6 +317,14 @@ test "the plots of a run with many switches mark each at its time" with scenario
   })
 }
 
+test "the plot of coil commands shows the rounded ones" with scenarios {
+  expect_plots_show_run(model.rounded.file(), () => {
+    commands = model.rounded.rows().map(row => row.command.y)
+    series = List.filled_by(commands.size, i => (F64(i) * model.rounded.step, commands[i]))
+    saved("coil_commands").expect_curve("y coil (A·m²)", series)
+  })
+}
+
 test "a crowd of switches isn't painted over the rate that caused them" with scenarios {
   with_mission(
     [long_steps, ("0.02", "0.2"), ("300", "10"), (`above_deg_s": 2`, `above_deg_s": 0.5`)],

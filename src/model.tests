@@ -9,6 +9,7 @@ pub data Entries {
   spin: Vec3<F64>,
   roll_pitch_yaw: Vec3<F64>,
   saturation: Vec3<F64>,
+  resolution: Vec3<F64> = vec3(0.0, 0.0, 0.0),
   altitude: F64,
   inclination: F64,
   start: F64,
@@ -34,7 +35,8 @@ pub fn Entries.file(self) -> Text {
         },
         "spin_deg_s": {listed(@spin)},
         "roll_pitch_yaw_deg": {listed(@roll_pitch_yaw)},
-        "coil_saturation_a_m2": {listed(@saturation)}
+        "coil_saturation_a_m2": {listed(@saturation)},
+        "coil_resolution_a_m2": {listed(@resolution)}
       },
       "orbit": \{ "altitude_km": {@altitude}, "inclination_deg": {@inclination}, "start_deg": {@start} },
       "field": \{
@@ -93,7 +95,12 @@ pub fn Entries.rows(self) -> List<Row> {
     along = field / field.length()
     var wanted = (previous - field) * (@damping_gain / @step)
     if is_pointing { wanted += along.cross(unit_z).cross(along) * @pointing_gain }
-    command = wanted.min(@saturation).max(-@saturation)
+    command = vec3(
+      given(wanted.x, @saturation.x, @resolution.x),
+      given(wanted.y, @saturation.y, @resolution.y),
+      given(wanted.z, @saturation.z, @resolution.z),
+    )
+
     rows.push(Row { rate, command, is_pointing, off_field: along.z.acos().to_degrees() })
 
     previous = field
@@ -101,6 +108,19 @@ pub fn Entries.rows(self) -> List<Row> {
   }
 
   rows
+}
+
+// Goes out from zero a level at a time, while the next is within the saturation and no further from
+// what's wanted. The tests use figures of a few decimal places.
+fn given(wanted: F64, saturation: F64, resolution: F64) -> F64 {
+  if resolution == 0.0 { return max(min(wanted, saturation), -saturation) }
+
+  var level = 0.0
+  loop {
+    next = (level + resolution.copysign(wanted)).round_to(9)
+    if next.abs() > saturation or (next - wanted).abs() > (level - wanted).abs() { return level }
+    level = next
+  }
 }
 
 // The line that the report adds for a run that ends with these rows, if any.
@@ -204,7 +224,7 @@ fn Entries.slope(self, motion: Motion, command: Vec3<F64>, field: Vec3<F64>) -> 
   }
 }
 
-// No entry here is 0, and no two are alike, so a swap or a wrong sign changes the run.
+// No entry that's given here is 0, and no two are alike, so a swap or a wrong sign changes the run.
 pub const askew = Entries {
   moments: vec3(0.0040, 0.0031, 0.0023),
   products: vec3(0.0002, -0.0001, 0.0003),
@@ -225,3 +245,6 @@ pub const askew = Entries {
   step: 0.5,
   duration: 119.8,
 }
+
+// Here x's saturation is a multiple of its resolution, y's rounds up past it and z's rounds down.
+pub const rounded = Entries { ..askew, resolution: vec3(0.07, 0.03, 0.05) }

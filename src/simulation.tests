@@ -186,6 +186,29 @@ test "a mission that uses every entry runs as the plain model does, through both
   expect expect_as_modeled(model.askew).size == 7
 }
 
+test "rounded commands move the satellite as the plain model's do, through both modes" {
+  expect expect_as_modeled(model.rounded).size >= 2
+  _ = expect_as_modeled(model.rounded.release(each(1..=3)))
+}
+
+test "a run's commands are whole multiples, up to the last within each saturation" {
+  (_, samples) = fly([
+    long_steps,
+    ("0.15]", `0.15], "coil_resolution_a_m2": [0.125, 0.0625, 0.05]`),
+    ("7200", "600"),
+  ])
+
+  for (i, levels) in [
+    (0, "-0.125 0 0.125"),
+    (1, "-0.1875 -0.125 -0.0625 0 0.0625 0.125 0.1875"),
+    (2, "-0.15 -0.1 -0.05 0 0.05 0.1 0.15"),
+  ] {
+    var commands = samples.map(sample => sample.command.component(i)).sorted_by(moment => moment)
+    commands.dedup()
+    expect commands == levels.words().filter_map(level => level.to_float())
+  }
+}
+
 fn scaled(v: [i8; 3], scale: F64) -> Vec3<F64> { vec3(F64(v[0]), F64(v[1]), F64(v[2])) * scale }
 
 type HalfTurn = Int where 0 <= it <= 180
