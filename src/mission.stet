@@ -122,9 +122,11 @@ pub fn parse(source: [u8]) -> Mission {
 // Whether the limits that a run is proved to keep are the ones in the file.
 spec fn keeps_limits(mission: Mission, file: MissionFile) -> Bool {
   saturation = file.satellite.coil_saturation_a_m2
+  resolution = file.satellite.coil_resolution_a_m2
   hold = mission.rule.hold_steps * file.step_s.units
   settle_below = file.controller.settle_below_deg_s.to_radians()
   mission.coils.saturation == vec3(saturation[0], saturation[1], saturation[2])
+    and mission.coils.resolution == vec3(resolution[0], resolution[1], resolution[2])
     and mission.step == file.step_s
     and hold - file.step_s.units < file.controller.hold_s.units <= hold
     and identical(mission.rule.settle_below, settle_below * 0.999_999_999)

@@ -40,6 +40,7 @@ pub data TooFast { time: Seconds }
 pub fn run(mission: Mission, record: fn(Sample)) -> Outcome {
   claim before Body.advance(_, moment, _, _, _) {
     coils.is_within(moment, mission.coils.saturation)
+      and coils.are_multiples(moment, mission.coils.resolution)
   }
 
   // The coils follow the switches: each step's command is what that step's mode asked of them.
