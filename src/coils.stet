@@ -42,7 +42,8 @@ spec fn is_times(strength: F64, n: F64, resolution: F64) -> Bool {
   n.floor() == n and (strength - n * resolution).abs() <= strength * 1e-14
 }
 
-// Whether this is what a coil should give when that's wanted of it.
+// Whether this is what a coil should give when that's wanted of it. One with a resolution never
+// pushes the wrong way, and is within half a level unless its saturation leaves no room for that.
 spec fn is_answer(command: F64, wanted: F64, saturation: F64, resolution: F64) -> Bool {
   if resolution == 0.0 { return is_cut_off(command, wanted, saturation) }
 

@@ -45,7 +45,10 @@ pub fn run(mission: Mission, count: release.Number) -> List<Trial> {
 
   var trials = List<Trial>()
   while trials.size < count {
+    // Each batch adds the next releases in order, and stops at the count.
     invariant trials.size <= count
+
+    // So every trial so far is the one that its number gives alone.
     invariant every i, trial in trials {
       run_trial(mission, i + 1) returns alone and identical(trial, alone)
     }
