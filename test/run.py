@@ -135,3 +135,14 @@ check_replay(quick, rows[-1])
 week = {**EXAMPLE, "step_s": 1, "duration_s": 7 * 86_400}
 for row in run_releases(week, 2)[1]:
     check_replay(week, row)
+
+# The coarse driver in README.md.
+coarse = copy.deepcopy(EXAMPLE)
+coarse["satellite"]["coil_resolution_a_m2"] = [0.2, 0.2, 0.15]
+assert run(coarse) == "Rates did not settle in 7200 s.\nAt 7200 s the rate is 0.799 deg/s.\n"
+
+# A week of rounded commands, where y's and z's saturations aren't multiples of their resolutions.
+rounded = copy.deepcopy(week)
+rounded["satellite"]["coil_resolution_a_m2"] = [0.01, 0.03, 0.02]
+for row in run_releases(rounded, 2)[1]:
+    check_replay(rounded, row)
