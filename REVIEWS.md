@@ -36,3 +36,42 @@ Each of these is the example with the entries given.
 3. **A failed save leaves plots from two runs,** as NOTES.md says. When `total_rate.svg` couldn't be
    written, the run exited with 1 and left its own `body_rates.svg` beside the last run's
    `coil_commands.svg`. No plot names its mission. Is the exit code warning enough?
+
+## 2027-01-07, second review, at 2537c44
+**No bug found.** I looked where the first review didn't. Its three points are still open.
+
+### What I tried
+- 240 missions with hard bodies, against a model written for this review, with finer substeps: booms,
+  near cubes, flat plates, tiny satellites, spins about the middle axis, and spins of up to 360 deg/s.
+  227 agreed on the final rate, and on every switch to within 2 s. The other 13 are like point 3 below.
+- One satellite at 24 sizes, from a billionth of a cubesat up, with its coils and gains scaled to match.
+  All gave the same report. 3000 real rods and plates, with turned axes, were all accepted.
+- 400 symmetric bodies with dead coils, coasting for a day right at the threshold. None settled.
+- 3000 commands with a known answer, at halfway between two levels or just beside it, and often at the
+  saturation. Each was rounded rightly in the saved plot.
+- Sweeps of 300 in which a later release spins up sooner than an earlier one. On one core and on four,
+  they named the same lowest release, and the same time, as the 300 replays.
+- A year in steps of 1 s (17 s), and a month with 294888 switches (23 s, 240 MB). I looked at nine plots
+  of very long, very short, tiny and crowded runs in a browser.
+- Numbers with exponents, negative zeros, strings and nulls, a byte-order mark, UTF-16 and repeated names.
+  Paths with `..`, links and bytes that aren't UTF-8. A plot that's a link out of its folder is refused
+  with exit code 1. 160 runs that were killed while saving left no broken plot.
+
+### For the owner to decide
+Each of these is the example with the entries given.
+
+1. **`--releases` doesn't say when pointing lifts the rate.** With a `pointing_gain` of 0.5,
+   `--releases 100` prints the same four lines as the example does, starting "Releases settled: 100 of
+   100". Yet 88 of those releases end over the settle threshold, at up to 1.790 deg/s, and 99 of their
+   replays have a "While pointing" line. Only the table's last column shows it. The ticket asked for just
+   these lines, but an earlier one called the same silence misleading in a single run. Should it add a count?
+2. **The 180° stop can refuse a satellite that turns far less.** Take a boom with one coil along it:
+   an inertia of 0.5, 0.5 and 0.002, a spin of `[2, 2, 0]`, saturations of `[0, 0, 2]`, a `damping_gain` of 2,
+   a `pointing_gain` of 0, a `step_s` of 10 and a `duration_s` of 30000. It exits with 2, saying that at 10 s
+   it "could turn over 180 deg in one step". It really turns about 30°, and my model switches to pointing at
+   1770 s. A step of 7 s is accepted, but that's a different controller. This was the only such case
+   among 600 missions with steps of 1 to 10 s. Should README.md say that the stop errs on the safe side?
+3. **A fast spin's settling time is rough even in steps of 0.1 s.** This widens the first review's
+   point 2. With a `duration_s` of 100000, a spin of `[120, -80, 140]` switches to pointing at 19439.9 s, and
+   with an x of 120.000001 at 19247.7 s. My model gives 19313.8 s for the first. So about two figures
+   are good, where six are printed. The widest gap from my model among the 240 missions was 2.3%.
