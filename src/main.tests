@@ -403,7 +403,8 @@ test "many releases are summed up in two percentages and the worst" with scenari
     Releases settled: 20 of 20, from 10.050 deg/s.
     50% had settled by 2763 s (46.0 min, 0.49 orbits).
     95% had settled by 4298 s (71.6 min, 0.76 orbits).
-    The worst was release 17, which settled at 4353 s (72.5 min, 0.77 orbits).\n
+    The worst was release 17, which settled at 4353 s (72.5 min, 0.77 orbits).
+    Rose to the settle threshold again while pointing: 5. Release 14 peaked highest, at 0.576 deg/s.\n
     """
 }
 
@@ -421,7 +422,8 @@ test "unsettled releases count, and the mission's own angles don't" with scenari
     50% had settled by 2763 s (46.0 min, 0.49 orbits).
     Fewer than 95% settled in 3600 s.
     The worst was release 17, which did not settle, and ended at 0.812 deg/s.
-    Cut off during a first hold: 1.\n
+    Cut off during a first hold: 1.
+    Rose to the settle threshold again while pointing: 1. Release 1 peaked highest, at 0.510 deg/s.\n
     """
 }
 
@@ -442,6 +444,37 @@ test "it counts the releases that were cut off, and those that went back" with s
     The worst was release 3, which did not settle, and ended at 0.726 deg/s.
     Cut off during a first hold: 1.
     Settled, but went back to damping: 4.\n
+    """
+}
+
+test "it counts the releases whose rate pointing lifted, and names the highest" with scenarios {
+  changes = [
+    ("0.02", "0.5"),
+    ("[6, -4, 7]", "[2, 0, 0]"),
+    ("300", "100"),
+    (`"step_s": 0.1`, `"step_s": 0.5`),
+    ("7200", "1000"),
+  ]
+
+  expect printed_for(changes, "--releases 6") == """
+    Releases settled: 3 of 6, from 2.000 deg/s.
+    50% had settled by 799.5 s (13.3 min, 0.14 orbits).
+    Fewer than 95% settled in 1000 s.
+    The worst was release 3, which did not settle, and ended at 0.910 deg/s.
+    Rose to the settle threshold again while pointing: 3. Release 5 peaked highest, at 1.940 deg/s.\n
+    """
+}
+
+test "that count comes last, and may include releases that went back" with scenarios {
+  changes = [long_steps, ("0.02", "0.3"), (`above_deg_s": 2`, `above_deg_s": 1`), ("7200", "3400")]
+  expect printed_for(changes, "--releases 10") == """
+    Releases settled: 7 of 10, from 10.050 deg/s.
+    50% had settled by 2760 s (46.0 min, 0.49 orbits).
+    Fewer than 95% settled in 3400 s.
+    The worst was release 8, which did not settle, and ended at 0.591 deg/s.
+    Cut off during a first hold: 1.
+    Settled, but went back to damping: 5.
+    Rose to the settle threshold again while pointing: 3. Release 10 peaked highest, at 0.955 deg/s.\n
     """
 }
 
