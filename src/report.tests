@@ -63,6 +63,42 @@ test "run to the hold's reported end, a mission switches just then if its rate s
   }
 }
 
+type Count = Int where 1 <= it <= 24
+type Hundredths = Int where 0 <= it <= 100
+
+test "many releases tell of a rise while pointing just as their replays do" (
+  count: Count,
+  gain: Hundredths,
+  duration: Tenths,
+) {
+  entries = Entries {
+    ..model.askew,
+    spin: model.askew.spin * 0.6,
+    pointing_gain: F64(gain) / 100.0,
+    duration: F64(duration) / 10.0,
+  }
+
+  plan = mission.parse(entries.file())
+  peaks = List.filled_by(count, i => {
+    replay = plan.with_release(plan.release(i + 1))
+    number_after("and peaked at ", write(replay, simulation.run(replay, _ => {})))
+  })
+
+  summary = write_spread(plan, sweep.run(plan, count))
+  risen = peaks.filter_map(peak => peak)
+  expect summary.count("while pointing") == min(risen.size, 1)
+  highest = risen.max() else return
+
+  // Peaks that print alike may differ, so any of those releases may be named.
+  expect List.filled_by(count, i => i + 1).any(number => {
+    peaks[number - 1] == highest
+      and summary.ends_with(
+        "\nRose to the settle threshold again while pointing: {risen.size}. "
+          + "Release {number} peaked highest, at {highest.to_fixed(3)} deg/s.\n"
+      )
+  })
+}
+
 test "the table has a header, and a row with each release's figures and results" {
   figures = release.Release {
     spin_deg_s: vec3(1.0, -2.0, 0.1 + 0.2),
