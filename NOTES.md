@@ -25,6 +25,8 @@
     fewer at any earlier time. An unsettled release is never left out, or counted as settled.
 12. A coil that has a resolution is only ever given a whole multiple of it.
 13. A mission with no resolutions, or three zeros, has no command rounded, not even in its last digit.
+14. A release is counted as having risen while pointing exactly when its replay has a "While pointing"
+    line.
 
 ## Other rules
 - Pointing turns the body's +z axis along the local magnetic field.

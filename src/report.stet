@@ -111,7 +111,18 @@ pub fn write_spread(mission: Mission, trials: [Trial]) -> Text {
     text.add("Settled, but went back to damping: {went_back}.\n")
   }
 
+  // Of equal peaks, `max_by` gives the first.
+  peaks = trials.filter_map(trial => trial.rise.map(rise => (trial.number, rise.peak)))
+  if peaks.max_by(((_, peak)) => peak) is some((number, peak)) {
+    text.add(risen_line(peaks.size, number, peak))
+  }
+
   text
+}
+
+fn risen_line(count: Int, highest: Int, peak: F64) -> Text {
+  "Rose to the settle threshold again while pointing: {count}. "
+    + "Release {highest} peaked highest, at {show_rate(peak)}.\n"
 }
 
 fn percentage_line(mission: Mission, trials: [Trial], percentage: Percentage) -> Text {

@@ -99,6 +99,22 @@ test "many releases tell of a rise while pointing just as their replays do" (
   })
 }
 
+// Returns the last line for releases with these peaks, in radians a second.
+fn last_line(peaks: [F64?]) -> Text {
+  trials = List.filled_by(peaks.size, i => {
+    Trial { ..trial(i + 1, 10), rise: peaks[i].map(peak => switching.Rise { step: 4000, peak }) }
+  })
+
+  write_spread(mission.parse(cubesat()), trials).lines().last() else panic("it has lines")
+}
+
+test "only equal peaks tie, and then the lowest release is named" {
+  expect last_line([none, 0.01, 0.02, 0.02])
+    .ends_with("pointing: 3. Release 3 peaked highest, at 1.146 deg/s.")
+  expect last_line([0.02, none, 0.020_000_000_000_000_004])
+    .ends_with("pointing: 2. Release 3 peaked highest, at 1.146 deg/s.")
+}
+
 test "the table has a header, and a row with each release's figures and results" {
   figures = release.Release {
     spin_deg_s: vec3(1.0, -2.0, 0.1 + 0.2),

@@ -38,5 +38,6 @@ pub fn trial(number: release.Number, settled: Seconds?) -> Trial {
     switches: if settled is none { 0 } else { 1 },
     final_rate: 0.01,
     ends_in_hold: false,
+    rise: none,
   }
 }

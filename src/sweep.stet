@@ -3,7 +3,7 @@ import parallel
 import ./mission { Mission }
 import ./release { Release }
 import ./simulation
-import ./switching { ends_below, switch_steps }
+import ./switching { Rise, ends_below, switch_steps }
 import ./timing { Seconds }
 
 // The releases are run in batches, so that one that's too fast doesn't wait for all the rest.
@@ -25,6 +25,7 @@ pub data Trial {
   switches: Int,
   final_rate: F64,  // In radians a second.
   ends_in_hold: Bool,
+  rise: Rise?,  // What its replay's "While pointing" line tells of.
 }
 
 pub fn Trial.is_cut_off(self) -> Bool { @settled is none and @ends_in_hold }
@@ -87,6 +88,7 @@ fn run_trial(mission: Mission, number: release.Number) -> Trial {
     switches: outcome.changes.size,
     final_rate: outcome.final_rate,
     ends_in_hold: outcome.hold_start is not none,
+    rise: outcome.rise,
   }
 }
 

@@ -120,8 +120,19 @@ assert printed == (
     "50% had settled by 2782.2 s (46.4 min, 0.49 orbits).\n"
     "95% had settled by 4207.5 s (70.1 min, 0.74 orbits).\n"
     "The worst was release 17, which settled at 4436.6 s (73.9 min, 0.78 orbits).\n"
+    "Rose to the settle threshold again while pointing: 26. "
+    "Release 69 peaked highest, at 0.598 deg/s.\n"
 )
 check_replay(EXAMPLE, rows[16])
+assert run(EXAMPLE, "--replay", "69").endswith("and peaked at 0.598 deg/s.\n")
+
+# With too high a pointing gain they settle just the same, and only the last line shows the harm.
+stirred = copy.deepcopy(EXAMPLE)
+stirred["controller"]["pointing_gain"] = 0.5
+assert run_releases(stirred, 100)[0].splitlines() == printed.splitlines()[:4] + [
+    "Rose to the settle threshold again while pointing: 99. "
+    "Release 51 peaked highest, at 1.981 deg/s."
+]
 
 # The most releases that are allowed, of a quick mission that not all of them finish.
 quick = copy.deepcopy(EXAMPLE)
