@@ -661,6 +661,37 @@ test "a bad resolution exits with 2, and names the entry" with scenarios {
   })
 }
 
+test "a working coil that could never turn on is refused, in every kind of run" with scenarios {
+  options = each("", "--releases 3", "--replay 2")
+  (figures, coil) = each(
+    (`[0.19, 0.19, 0.14], "coil_resolution_a_m2": [0.2, 0.2, 0.15]`, "x"),
+    (`[0.2, 0.2, 0.15], "coil_resolution_a_m2": [0.2, 0.2, 0.1501]`, "z"),
+  )
+
+  with_mission([("[0.2, 0.2, 0.15]", figures)], () => {
+    expect run_command("sat.json {options}") == CommandResult {
+      exit_code: 2,
+      stderr: "detumble: sat.json: the {coil} coil could never turn on: "
+        + "its coil_resolution_a_m2 is over its saturation\n",
+    }
+
+    for name in [
+      "body_rates.svg", "total_rate.svg", "coil_commands.svg", "settled.svg", "releases.csv",
+    ] {
+      expect read_file("plots/{name}") is none
+    }
+  })
+}
+
+test "a dead coil may have a resolution, and a live one needn't divide evenly" with scenarios {
+  expect printed_for([
+    ("[0.2, 0.2, 0.15]", `[0.2, 0, 0.15], "coil_resolution_a_m2": [0.0667, 0.2, 0.15]`),
+    ("[6, -4, 7]", "[2, -1, 2]"),
+    long_steps,
+    ("7200", "1000"),
+  ]) == "Rates did not settle in 1000 s.\nAt 1000 s the rate is 1.395 deg/s.\n"
+}
+
 test "three zeros print and save the same as no resolutions" with scenarios {
   (options, names) = each(
     ("", "body_rates.svg total_rate.svg coil_commands.svg"),
