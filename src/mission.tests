@@ -1,4 +1,5 @@
 import math { pi }
+import ./model { Entries }
 import ./samples { cubesat }
 
 fn is_near(a: F64, b: F64) -> Bool { (a - b).abs() <= b.abs() * 1e-12 }
@@ -91,4 +92,27 @@ test "a resolution is 0, or from 1e-12 to 1e12" {
 test "anything but a list of three resolutions is refused by name" {
   entry = each("[]", "[1, 1]", "[1, 1, 1, 1]", "1", "null", `{}`, "[1, null, 1]", `[1, "1", 1]`)
   expect resolution_refusal(entry).starts_with(`"satellite.coil_resolution_a_m2`)
+}
+
+type Figure = Int where 0 <= it <= 6
+type Exponent = Int where -12 <= it <= 11
+
+fn decimals(figures: [Figure; 3], exponent: Exponent) -> Vec3<F64> {
+  scaled = figures.map(figure => F64.from_decimal(figure, exponent))
+  vec3(scaled[0], scaled[1], scaled[2])
+}
+
+test "a mission is accepted just if each of its working coils can turn on" (
+  saturations: [Figure; 3],
+  resolutions: [Figure; 3],
+  exponent: Exponent,
+) {
+  saturation = decimals(saturations, exponent)
+  resolution = decimals(resolutions, exponent)
+  var driven = Coils.off(saturation, resolution)
+  driven.drive(vec3(1e30, 1e30, 1e30))
+  is_idle = [0, 1, 2].map(i => saturations[i] > 0 and driven.command.component(i) == 0.0)
+
+  source = Entries { ..model.askew, saturation, resolution }.file()
+  if is_idle.has(true) { expect parse(source) fails _ } else { expect parse(source) succeeds }
 }
