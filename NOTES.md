@@ -1,10 +1,7 @@
 # Notes
 
 ## Open questions
-- Should a mission be refused if a coil's saturation isn't a whole multiple of its resolution? The
-  nearest multiple can then be past the saturation, which rule 2 forbids. For now it's accepted, and the
-  coil stops at the last multiple within its saturation. So one whose resolution is over its saturation
-  is always off.
+None.
 
 ## Rules that must always hold
 1. The attitude's length is within 1e-12 of one, after every step.
@@ -58,7 +55,8 @@
   carried to the next step. Those commands move the satellite and are plotted, in every kind of run.
 - A figure within one part in 1e15 of a multiple, or of halfway between two, counts as exactly that. So a
   saturation of 0.15 is three times 0.05, and a command of 0.15 is halfway from 0.1 to 0.2.
-- A resolution is 0, for a coil that isn't rounded, or from 1e-12 to 1e12.
+- A resolution is 0, for a coil that isn't rounded, or from 1e-12 to 1e12. A working coil's may not be
+  over its saturation, even by a last digit.
 - A run stops with exit code 2, and saves nothing, if the satellite could turn over 180° against the
   field in one step. Shorter turns are integrated in substeps, so `step_s` is the controller's period
   and needn't be small for accuracy. With `--releases` the message names the lowest such release, and

@@ -115,7 +115,7 @@ test "any mission with resolutions is either refused or plotted in full" (
 }
 
 fn expect_refused_or_plotted(source: Str) {
-  plan = mission.parse(source) catch mission.Problem(_) { return }
+  plan = mission.parse(source) catch mission.Problem(_) | mission.IdleCoil(_) { return }
   var recording = Recording(plan)
   outcome = simulation.run(plan, sample => recording.add(sample)) catch simulation.TooFast(_) {
     return

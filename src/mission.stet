@@ -101,6 +101,11 @@ pub table Problem     | message: LogLine {
   thresholds_reversed | "resume_above_deg_s must be at least settle_below_deg_s"
 }
 
+// This coil works, but its first level is past its saturation.
+pub data IdleCoil { coil: CoilName }
+
+pub type CoilName = x | y | z
+
 pub fn parse(source: [u8]) -> Mission {
   claim if succeeds {
     json.decode_strict<MissionFile>(source) returns file and keeps_limits(result, file)
@@ -143,6 +148,10 @@ fn SatelliteSection.body(self) -> Body {
 }
 
 fn SatelliteSection.coils(self) -> Coils {
+  for i, coil in CoilName.all {
+    if 0.0 < @coil_saturation_a_m2[i] < @coil_resolution_a_m2[i] { fail IdleCoil { coil } }
+  }
+
   [x, y, z] = @coil_saturation_a_m2
   [gap_x, gap_y, gap_z] = @coil_resolution_a_m2
   Coils.off(vec3(x, y, z), vec3(gap_x, gap_y, gap_z))

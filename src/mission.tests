@@ -9,6 +9,7 @@ fn refusal(from: Str, to: Str) -> Text {
     return match e {
       json.Error(error) => "{error}"
       Problem(problem) => problem.name
+      IdleCoil(idle) => "idle {idle.coil.name}"
     }
   }
 
@@ -84,7 +85,8 @@ test "the resolutions are read in order, and are 0 if they're left out" {
 }
 
 test "a resolution is 0, or from 1e-12 to 1e12" {
-  expect resolution_refusal("[0, 1e-12, 1e12]") == "accepted"
+  expect refusal("0.15]", each("0", "1e12") + `], "coil_resolution_a_m2": [0, 1e-12, 1e12]`)
+    == "accepted"
   expect resolution_refusal("[0, {each("-0.01", "9e-13", "1e-300", "1.1e12", `"NaN"`)}, 0]")
     == `"satellite.coil_resolution_a_m2[1]": must be 0, or from 1e-12 to 1e12`
 }
@@ -92,6 +94,11 @@ test "a resolution is 0, or from 1e-12 to 1e12" {
 test "anything but a list of three resolutions is refused by name" {
   entry = each("[]", "[1, 1]", "[1, 1, 1, 1]", "1", "null", `{}`, "[1, null, 1]", `[1, "1", 1]`)
   expect resolution_refusal(entry).starts_with(`"satellite.coil_resolution_a_m2`)
+}
+
+test "a resolution may equal its saturation, and not be a last digit over it" {
+  expect resolution_refusal("[0.2, 0.2, 0.15]") == "accepted"
+  expect resolution_refusal("[0.2, 0.20000000000000004, 1]") == "idle y"
 }
 
 type Figure = Int where 0 <= it <= 6
@@ -114,5 +121,9 @@ test "a mission is accepted just if each of its working coils can turn on" (
   is_idle = [0, 1, 2].map(i => saturations[i] > 0 and driven.command.component(i) == 0.0)
 
   source = Entries { ..model.askew, saturation, resolution }.file()
-  if is_idle.has(true) { expect parse(source) fails _ } else { expect parse(source) succeeds }
+  if is_idle.find(true) is some(first) {
+    expect parse(source) fails IdleCoil(idle) and Int(idle.coil) == first
+  } else {
+    expect parse(source) succeeds
+  }
 }
