@@ -234,6 +234,42 @@ test "a step that's too long exits with 2" with scenarios {
   )
 }
 
+// Makes the example a thin boom with one coil along it, in steps of 10 s.
+fn boom(inertia: Str, spin: Str, saturations: Str, duration: Str) -> List<(Str, Str)> {
+  [
+    (`"xx": 0.036, "yy": 0.033, "zz": 0.007`, inertia),
+    ("0.12", "2"),
+    ("0.02", "0"),
+    ("[6, -4, 7]", spin),
+    ("[0.2, 0.2, 0.15]", saturations),
+    (`"step_s": 0.1`, `"step_s": 10`),
+    ("7200", duration),
+  ]
+}
+
+const along_z = `"xx": 0.5, "yy": 0.5, "zz": 0.002`
+const along_x = `"xx": 0.003, "yy": 0.6, "zz": 0.6`
+
+test "a slow boom isn't refused as too fast" with scenarios {
+  expect printed_for(boom(along_z, "[2, 2, 0]", "[0, 0, 2]", "2000")) == """
+    Rates settled at 1470 s (24.5 min, 0.26 orbits).
+    Switched to pointing at 1770 s.
+    At 2000 s the rate is 0.306 deg/s, and +z is 64.8 deg from the field.\n
+    """
+  expect printed_for(boom(along_x, "[0, -3, 1]", "[2, 0, 0]", "3000")) == """
+    Rates settled at 1280 s (21.3 min, 0.23 orbits).
+    Switched to pointing at 1580 s.
+    At 3000 s the rate is 0.200 deg/s, and +z is 29.5 deg from the field.\n
+    """
+}
+
+test "a boom that spins over half a turn in a step is stopped" with scenarios {
+  expect_refusal(
+    boom(along_z, "[0, 0, 19]", "[0, 0, 2]", "2000"),
+    "at 0 s, the satellite could turn over 180 deg in one step, so shorten step_s",
+  )
+}
+
 test "a command line with no mission exits with 2" with scenarios {
   with_mission([], () => {
     result = run_command("-o plots")
