@@ -24,6 +24,7 @@ None.
 13. A mission with no resolutions, or three zeros, has no command rounded, not even in its last digit.
 14. A release is counted as having risen while pointing exactly when its replay has a "While pointing"
     line.
+15. A satellite that's spinning at over 180° a step is stopped.
 
 ## Other rules
 - Pointing turns the body's +z axis along the local magnetic field.
@@ -61,6 +62,8 @@ None.
   field in one step. Shorter turns are integrated in substeps, so `step_s` is the controller's period
   and needn't be small for accuracy. With `--releases` the message names the lowest such release, and
   gives that release's time. With `--replay` it names the one that was asked for.
+- That stop never counts on more than twice the spin that the step's command could give the body in the
+  orbit's strongest field, whichever way that pointed.
 - An inertia that no real body has is refused, with room of up to 2% of the smallest principal moment
   for rounded figures, so a flat plate may need more figures. An entry with an unknown name is refused too.
 - No number may be over 1e12 in size, and one that has to be positive may not be under 1e-12.

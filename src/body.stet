@@ -1,6 +1,6 @@
 // The motion of a rigid satellite whose only torque comes from its coils. All units are SI.
 import math { pi }
-import vectors { Vec3, Vec4, vec3 }
+import vectors { Vec3, Vec4, vec2, vec3 }
 import extra/space { Mat3 }
 import ./attitude { Attitude }
 import ./orbit { Field }
@@ -35,7 +35,20 @@ fn is_positive_definite(m: Mat3<F64>) -> Bool {
 }
 
 // Returns a bound on the angular acceleration from a torque of this size, in any direction.
-fn Inertia.max_acceleration(self, torque: F64) -> F64 { torque * norm(@inverse) }
+fn Inertia.acceleration_bound(self, torque: F64) -> F64 { torque * norm(@inverse) }
+
+// Returns the most angular acceleration that a field of this strength, pointing any way, could give
+// a body with this magnetic moment.
+fn Inertia.max_acceleration(self, moment: Vec3<F64>, strength: F64) -> F64 {
+  // The strongest torques make a circle at right angles to the moment, so their accelerations make
+  // an ellipse. Two that are a quarter turn apart on the circle give its longest radius.
+  across = moment.unit_perpendicular() else return 0.0
+  a = @inverse.apply(across * moment.length())
+  b = @inverse.apply(across.cross(moment))
+  mean = (a.length_squared() + b.length_squared()) / 2.0
+  swing = vec2((a.length_squared() - b.length_squared()) / 2.0, a.dot(b)).length()
+  (mean + swing).sqrt() * strength
+}
 
 // What only a torque can change: the energy, and half the square of the angular momentum.
 data Conserved { energy: F64, momentum: F64 }
@@ -102,13 +115,24 @@ pub data StepTooLong {}
 
 // Moves the body on from `time` by `seconds`, while its coils hold the magnetic moment `moment`.
 pub fn Body.advance(edit self, moment: Vec3<F64>, field: Field, time: F64, seconds: F64) {
-  acceleration = @inertia.max_acceleration(moment.length() * field.max_strength())
-  turn = (@rate.length() + acceleration * seconds + field.max_turn_rate()) * seconds
+  // The quick bound does for most steps. It's too loose to refuse one, since it supposes that even
+  // a coil along a boom could spin it about its thin axis.
+  strength = field.max_strength()
+  var turn = @max_turn(@inertia.acceleration_bound(moment.length() * strength), field, seconds)
+  if turn > pi {
+    turn = @max_turn(@inertia.max_acceleration(moment, strength), field, seconds)
+  }
+
   if turn > pi { fail StepTooLong {} }
 
   substeps = 1 + ((turn / max_substep_turn).to_int() else panic("the turn is a number"))
   length = seconds / F64(substeps)
   for i in 0..substeps { @runge_kutta(moment, field, time + F64(i) * length, length) }
+}
+
+// How far the body could turn against the field, if its coils give it up to this acceleration.
+fn Body.max_turn(self, acceleration: F64, field: Field, seconds: F64) -> F64 {
+  (@rate.length() + acceleration * seconds + field.max_turn_rate()) * seconds
 }
 
 fn Body.runge_kutta(edit self, moment: Vec3<F64>, field: Field, time: F64, seconds: F64) {

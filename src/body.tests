@@ -145,8 +145,8 @@ test "a step of over half a turn is refused" {
 }
 
 test "the half turn counts the spin, what the coils could add, and the field's own turning" {
-  // The field turns by up to 0.0039 rad/s here, and 1 A·m² could add up to 0.0104 rad/s².
-  (spin, moment, seconds) = each((3.137, 0.0, 1.0), (0.0, 300.0, 1.0), (0.0, 0.0, 790.0))
+  // The field turns by up to 0.0039 rad/s here, and 1 A·m² could add up to 0.006 rad/s².
+  (spin, moment, seconds) = each((3.137, 0.0, 1.0), (0.0, 520.0, 1.0), (0.0, 0.0, 790.0))
   start = released(diagonal(0.01, 0.01, 0.01), vec3(0.0, spin, 0.0))
   var allowed = copy start, refused = copy start
   expect allowed.run(vec3(moment, 0.0, 0.0), 1, seconds) succeeds
@@ -193,6 +193,16 @@ test "the stop counts on all the spin that a command could give, and on no more 
   var refused = released(tensor, vec3(spare - 0.999 / seconds, 0.0, 0.0))
   expect allowed.advance(moment, field, 0.0, seconds) succeeds
   expect refused.advance(moment, field, 0.0, seconds) fails StepTooLong {}
+}
+
+test "a boom's long step ends where many short ones do" {
+  start = released(diagonal(0.5, each(0.5, 0.5019), 0.002), vec3(0.035, 0.035, 0.01))
+  moment = vec3(each(0.0, 0.04), 0.0, 4.0)
+  var body = copy start, finely = copy start
+  body.advance(moment, steady, 0.0, 10.0)
+  finely.run(moment, 1000, 0.01)
+  expect (body.rate - finely.rate).length() < 1e-8
+  expect (body.attitude.parts() - finely.attitude.parts()).length() < 1e-7
 }
 
 const nothing_added = Conserved { energy: 0.0, momentum: 0.0 }

@@ -49,7 +49,8 @@ pub fn Field.at(self, time: F64) -> Vec3<F64> {
 
 fn Field.over_equator(self) -> F64 { @dipole.strength * (earth_radius / @orbit.radius()).powi(3) }
 
-// The field is strongest over the magnetic poles.
+// The field is strongest over the magnetic poles. It's nowhere less than half of that, so this is
+// at most twice the strongest field of an orbit that misses them.
 pub fn Field.max_strength(self) -> F64 { 2.0 * @over_equator() }
 
 // The field turns fastest as the satellite crosses the magnetic equator.
