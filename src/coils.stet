@@ -44,6 +44,7 @@ spec fn is_times(strength: F64, n: F64, resolution: F64) -> Bool {
 
 // Whether this is what a coil should give when that's wanted of it. One with a resolution never
 // pushes the wrong way, and is within half a level unless its saturation leaves no room for that.
+// It's on if it's asked for a whole level that's within its saturation.
 spec fn is_answer(command: F64, wanted: F64, saturation: F64, resolution: F64) -> Bool {
   if resolution == 0.0 { return is_cut_off(command, wanted, saturation) }
 
@@ -51,6 +52,7 @@ spec fn is_answer(command: F64, wanted: F64, saturation: F64, resolution: F64) -
   (if wanted < 0.0 { command <= 0.0 } else { command >= 0.0 })
     and not is_too_high(given, asked, resolution)
     and (not is_too_low(given, asked, resolution) or is_last(given, saturation, resolution))
+    and (given > 0.0 or asked < resolution)
 }
 
 spec fn is_too_high(strength: F64, wanted: F64, resolution: F64) -> Bool {
@@ -79,6 +81,17 @@ spec fn is_cut_off(command: F64, wanted: F64, saturation: F64) -> Bool {
     } else {
       wanted
     }
+}
+
+// Whether each coil that isn't dead has a level within its saturation, which `drive` can then give.
+pub spec fn can_turn_on(coils: Coils) -> Bool {
+  has_level(coils.saturation.x, coils.resolution.x)
+    and has_level(coils.saturation.y, coils.resolution.y)
+    and has_level(coils.saturation.z, coils.resolution.z)
+}
+
+spec fn has_level(saturation: F64, resolution: F64) -> Bool {
+  saturation == 0.0 or resolution <= saturation
 }
 
 // A saturation of 0 stands for a coil that's missing or dead.
@@ -130,6 +143,7 @@ fn nearest_multiple(wanted: F64, resolution: F64) -> F64 {
   proved require 0.0 <= wanted <= 1e12, 1e-12 <= resolution <= 1e12
   claim result >= 0.0 and is_multiple(result, resolution)
   claim not is_too_high(result, wanted, resolution) and not is_too_low(result, wanted, resolution)
+  claim if wanted >= resolution { result > 0.0 }
 
   level = in_levels(wanted, resolution).round()
   prove is_times(level * resolution, level, resolution)
@@ -141,6 +155,7 @@ fn last_multiple(saturation: F64, resolution: F64) -> F64 {
   proved require 0.0 <= saturation <= 1e12, 1e-12 <= resolution <= 1e12
   claim 0.0 <= result <= saturation and is_multiple(result, resolution)
   claim is_last(result, saturation, resolution)
+  claim if saturation >= resolution { result > 0.0 }
 
   levels = in_levels(saturation, resolution)
   multiple = levels.floor() * resolution
@@ -160,6 +175,7 @@ fn in_levels(moment: F64, resolution: F64) -> F64 {
   proved require 0.0 <= moment <= 1e12, 1e-12 <= resolution <= 1e12
   claim 0.0 <= result <= 2e24
   claim (result * resolution - moment).abs() <= moment * 4e-15 + resolution * 1e-21
+  claim if moment >= resolution { result >= 1.0 }
 
   levels = moment / resolution
   nearest_half = (levels * 2.0).round() / 2.0

@@ -111,6 +111,9 @@ pub fn parse(source: [u8]) -> Mission {
     json.decode_strict<MissionFile>(source) returns file and keeps_limits(result, file)
   }
 
+  // No working coil is left off when it's asked for all that it has.
+  claim if succeeds { coils.can_turn_on(result.coils) }
+
   file = json.decode_strict<MissionFile>(source)
   Mission {
     body: file.satellite.body(),

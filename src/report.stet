@@ -97,6 +97,19 @@ fn headline(mission: Mission, outcome: Outcome) -> Text {
 
 // Sums up releases 1 to N of the mission.
 pub fn write_spread(mission: Mission, trials: [Trial]) -> Text {
+  // It tells of rises if and only if a release had one. It counts them all, and none peaked higher
+  // than the release that it names.
+  claim risen_line.calls.size == if trials.any(trial => trial.rise is not none) { 1 } else { 0 }
+  claim before risen_line(count, highest, peak) {
+    count == trials.count(trial => trial.rise is not none)
+      and any trial in trials {
+        trial.number == highest and trial.rise is some(rise) and identical(rise.peak, peak)
+      }
+      and every trial in trials {
+        if trial.rise is some(rise) { not rise.peak > peak }
+      }
+  }
+
   settled = trials.count(trial => trial.settled is not none)
   spin = mission.total_spin_deg_s.to_fixed(3)
   var text = "Releases settled: {settled} of {trials.size}, from {spin} deg/s.\n"

@@ -3,7 +3,7 @@ import parallel
 import ./mission { Mission }
 import ./release { Release }
 import ./simulation
-import ./switching { Rise, ends_below, switch_steps }
+import ./switching { Rise, ends_below, is_rise, switch_steps }
 import ./timing { Seconds }
 
 // The releases are run in batches, so that one that's too fast doesn't wait for all the rest.
@@ -73,6 +73,8 @@ fn run_trial(mission: Mission, number: release.Number) -> Trial {
       and result.switches == switch_steps(outcome.rates, mission.rule).size
       and result.is_cut_off()
         == (result.settled is none and ends_below(outcome.rates, 1, mission.rule.settle_below))
+      and identical(result.rise, outcome.rise)
+      and is_rise(result.rise, outcome.rates, mission.rule)
   }
 
   figures = mission.release(number)
