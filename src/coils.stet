@@ -162,6 +162,7 @@ fn last_multiple(saturation: F64, resolution: F64) -> F64 {
   prove multiple <= levels * resolution
   prove multiple <= saturation + (saturation * 6e-15 + resolution * 1e-15)
   prove multiple + resolution >= saturation - (saturation + resolution) * 7e-15
+  prove is_last(multiple, saturation, resolution) and is_last(saturation, saturation, resolution)
   prove levels.floor() == 0.0 or levels.floor() >= 1.0
   prove multiple == 0.0 or multiple >= resolution
   prove multiple == 0.0 or is_times(min(multiple, saturation), levels.floor(), resolution)
