@@ -1,7 +1,7 @@
 import vectors { vec3 }
 import ./drawing
 import ./report
-import ./samples { cubesat, trial }
+import ./samples { Change, cubesat, trial }
 
 test "each plot shows its own quantity, in its own units, with the switch marked" {
   plan = mission.parse(cubesat())
@@ -84,25 +84,27 @@ table Pace | step: Str  | hold: Str | duration: Str {
   longest  | "1e12"     | "1e12"    | "1e12"
 }
 
-fn extreme_mission(n: [Amount; 13], pace: Pace) -> Text {
-  cubesat([
-    (`0.036, "yy": 0.033, "zz": 0.007`, "{n[0].text}, \"yy\": {n[0].text}, \"zz\": {n[1].text}"),
-    ("[6, -4, 7]", "[{n[2].text}, -{n[3].text}, {n[4].text}]"),
-    ("[0.2, 0.2, 0.15]", "[{n[5].text}, {n[6].text}, 0]"),
-    (`"altitude_km": 500`, "\"altitude_km\": {n[7].text}"),
-    ("29.7", n[8].text),
-    ("0.12", n[9].text),
-    ("0.02", n[10].text),
-    (`"settle_below_deg_s": 0.5`, "\"settle_below_deg_s\": {n[11].text}"),
-    (`"resume_above_deg_s": 2`, "\"resume_above_deg_s\": {n[12].text}"),
-    (`"hold_s": 300`, "\"hold_s\": {pace.hold}"),
-    (`"step_s": 0.1`, "\"step_s\": {pace.step}"),
-    ("7200", pace.duration),
-  ])
+fn extreme_entries(n: [Amount; 13], pace: Pace) -> List<Change> {
+  [
+    (:xx, n[0].text),
+    (:yy, n[0].text),
+    (:zz, n[1].text),
+    (:spin_deg_s, "[{n[2].text}, -{n[3].text}, {n[4].text}]"),
+    (:coil_saturation_a_m2, "[{n[5].text}, {n[6].text}, 0]"),
+    (:altitude_km, n[7].text),
+    (:equator_microtesla, n[8].text),
+    (:damping_gain, n[9].text),
+    (:pointing_gain, n[10].text),
+    (:settle_below_deg_s, n[11].text),
+    (:resume_above_deg_s, n[12].text),
+    (:hold_s, pace.hold),
+    (:step_s, pace.step),
+    (:duration_s, pace.duration),
+  ]
 }
 
 test "any mission is either refused or plotted in full" (n: [Amount; 13], pace: Pace) {
-  expect_refused_or_plotted(extreme_mission(n, pace))
+  expect_refused_or_plotted(cubesat(extreme_entries(n, pace)))
 }
 
 test "any mission with resolutions is either refused or plotted in full" (
@@ -110,8 +112,10 @@ test "any mission with resolutions is either refused or plotted in full" (
   pace: Pace,
   gaps: [Amount; 3],
 ) {
-  entry = "\"coil_resolution_a_m2\": [{gaps[0].text}, {gaps[1].text}, {gaps[2].text}]"
-  expect_refused_or_plotted(extreme_mission(n, pace).replace(`"spin`, "{entry}, \"spin"))
+  resolutions = "[{gaps[0].text}, {gaps[1].text}, {gaps[2].text}]"
+  expect_refused_or_plotted(
+    cubesat(extreme_entries(n, pace) + [(:coil_resolution_a_m2, resolutions)])
+  )
 }
 
 fn expect_refused_or_plotted(source: Str) {
@@ -131,7 +135,7 @@ test "any mission's releases are either refused or summed up in full" (
   n: [Amount; 13],
   pace: Pace,
 ) {
-  plan = mission.parse(extreme_mission(n, pace)) catch mission.Problem(_) { return }
+  plan = mission.parse(cubesat(extreme_entries(n, pace))) catch mission.Problem(_) { return }
   trials = sweep.run(plan, 3) catch sweep.ReleaseTooFast(_) { return }
   svg = settled_plot(plan, trials).svg()
   for text in [svg, report.write_spread(plan, trials), report.write_csv(trials)] {
@@ -141,7 +145,7 @@ test "any mission's releases are either refused or summed up in full" (
 
 // Plots releases that settle at these seconds of a run of 10 s, and reads the plot back.
 fn expect_settlings_shown(seconds: [Second?]) -> drawing.Drawing {
-  plan = mission.parse(cubesat([("7200", "10")]))
+  plan = mission.parse(cubesat([(:duration_s, "10")]))
   trials = List.filled_by(seconds.size, i => trial(i + 1, seconds[i].map(at => timing.Seconds(at))))
   shown = drawing.read_plot(settled_plot(plan, trials).svg())
   shown.expect_stairs("Releases settled (%)", seconds.map(time => time.map(at => F64(at))), 10.0)

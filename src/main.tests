@@ -1,11 +1,9 @@
 import server/scenarios { CommandResult, read_file, run_command, write_file }
 import ./drawing { Drawing }
 import ./model { Entries }
-import ./samples { cubesat, pasted }
+import ./samples { Change, cubesat, dead_coils, long_steps, pasted }
 
-const long_steps = (`"step_s": 0.1`, `"step_s": 1`)
-
-fn with_mission(changes: [(Str, Str)], scene: fn()) {
+fn with_mission(changes: [Change], scene: fn()) {
   scenarios.run(main, autostart: false, files: [("sat.json", cubesat(changes))], scene)
 }
 
@@ -21,38 +19,32 @@ test "it prints when the rates settle, and the switch one hold later" with scena
 }
 
 test "a run that ends before the hold is over hasn't settled" with scenarios {
-  with_mission(
-    [("[6, -4, 7]", "[0, 0, 0.1]"), ("[0.2, 0.2, 0.15]", "[0, 0, 0]"), ("7200", "299.9")],
-    () => {
-      expect run_command("sat.json") == CommandResult {
-        stdout: "Rates did not settle in 299.9 s.\nAt 299.9 s the rate is 0.100 deg/s.\n"
-          + "The rate has been under the settle threshold since 0 s, and the hold would end at 300 s.\n",
-      }
-    },
-  )
+  with_mission([(:spin_deg_s, "[0, 0, 0.1]"), dead_coils, (:duration_s, "299.9")], () => {
+    expect run_command("sat.json") == CommandResult {
+      stdout: "Rates did not settle in 299.9 s.\nAt 299.9 s the rate is 0.100 deg/s.\n"
+        + "The rate has been under the settle threshold since 0 s, and the hold would end at 300 s.\n",
+    }
+  })
 }
 
 test "a satellite that's released quiet has settled at 0 s" with scenarios {
-  with_mission(
-    [("[6, -4, 7]", "[0, 0, 0.1]"), ("[0.2, 0.2, 0.15]", "[0, 0, 0]"), ("7200", "300")],
-    () => {
-      expect run_command("sat.json").stdout.starts_with(
-        "Rates settled at 0 s (0.0 min, 0.00 orbits).\nSwitched to pointing at 300 s.\n"
-      )
-    },
-  )
+  with_mission([(:spin_deg_s, "[0, 0, 0.1]"), dead_coils, (:duration_s, "300")], () => {
+    expect run_command("sat.json").stdout
+      .starts_with("Rates settled at 0 s (0.0 min, 0.00 orbits).\nSwitched to pointing at 300 s.\n")
+  })
 }
 
 test "a satellite that coasts at just the threshold hasn't settled" with scenarios {
   (spin, rate) = each(("[1, 2, 2]", "3"), ("[2, 3, 6]", "7"))
   with_mission(
     [
-      (`0.036, "yy": 0.033`, `0.035, "yy": 0.035`),
-      ("[6, -4, 7]", spin),
-      ("[0.2, 0.2, 0.15]", "[0, 0, 0]"),
-      (`below_deg_s": 0.5`, "below_deg_s\": {rate}"),
-      (`above_deg_s": 2`, `above_deg_s": 10`),
-      ("7200", "400"),
+      (:xx, "0.035"),
+      (:yy, "0.035"),
+      (:spin_deg_s, spin),
+      dead_coils,
+      (:settle_below_deg_s, rate),
+      (:resume_above_deg_s, "10"),
+      (:duration_s, "400"),
     ],
     () => {
       expect run_command("sat.json").stdout
@@ -62,7 +54,7 @@ test "a satellite that coasts at just the threshold hasn't settled" with scenari
 }
 
 test "it says so if the rates don't stay settled" with scenarios {
-  with_mission([long_steps, ("0.02", "0.2"), (`above_deg_s": 2`, `above_deg_s": 0.5`)], () => {
+  with_mission([long_steps, (:pointing_gain, "0.2"), (:resume_above_deg_s, "0.5")], () => {
     lines = run_command("sat.json").stdout.lines().map(line => Text(line))
     expect lines[0].starts_with("Rates first settled at") and lines[0].ends_with("but rose again.")
     expect lines[2].starts_with("Switched to damping at")
@@ -105,7 +97,7 @@ test "a run that settles again still gives its first settling, and every switch"
 }
 
 // Returns what it prints for the example, after these changes.
-fn printed_for(changes: [(Str, Str)], options: Str = "") -> Text {
+fn printed_for(changes: [Change], options: Str = "") -> Text {
   var printed = ""
   with_mission(changes, () => {
     result = run_command("sat.json {options}")
@@ -117,7 +109,7 @@ fn printed_for(changes: [(Str, Str)], options: Str = "") -> Text {
 }
 
 test "a run that ends during a hold says when the hold would end" with scenarios {
-  expect printed_for([("7200", "3950")]) == """
+  expect printed_for([(:duration_s, "3950")]) == """
     Rates did not settle in 3950 s.
     At 3950 s the rate is 0.426 deg/s.
     The rate has been under the settle threshold since 3678.3 s, and the hold would end at 3978.3 s.\n
@@ -125,7 +117,7 @@ test "a run that ends during a hold says when the hold would end" with scenarios
 }
 
 test "a hold may start at the run's last moment" with scenarios {
-  expect printed_for([("7200", "3678.3")]) == """
+  expect printed_for([(:duration_s, "3678.3")]) == """
     Rates did not settle in 3678.3 s.
     At 3678.3 s the rate is 0.500 deg/s.
     The rate has been under the settle threshold since 3678.3 s, and the hold would end at 3978.3 s.\n
@@ -133,7 +125,7 @@ test "a hold may start at the run's last moment" with scenarios {
 }
 
 test "a run to the end of that hold switches then, and adds no line" with scenarios {
-  expect printed_for([("7200", "3978.3")]) == """
+  expect printed_for([(:duration_s, "3978.3")]) == """
     Rates settled at 3678.3 s (61.3 min, 0.65 orbits).
     Switched to pointing at 3978.3 s.
     At 3978.3 s the rate is 0.428 deg/s, and +z is 60.9 deg from the field.\n
@@ -142,10 +134,10 @@ test "a run to the end of that hold switches then, and adds no line" with scenar
 
 test "a hold may start at 0 s, and its end is rounded up to a whole step" with scenarios {
   expect printed_for([
-    ("[6, -4, 7]", "[0.1, 0, 0.2]"),
-    ("7200", "100"),
-    ("300", "200"),
-    (`"step_s": 0.1`, `"step_s": 0.3`),
+    (:spin_deg_s, "[0.1, 0, 0.2]"),
+    (:duration_s, "100"),
+    (:hold_s, "200"),
+    (:step_s, "0.3"),
   ]) == """
     Rates did not settle in 100.2 s.
     At 100.2 s the rate is 0.157 deg/s.
@@ -154,7 +146,7 @@ test "a hold may start at 0 s, and its end is rounded up to a whole step" with s
 }
 
 test "the longest hold's end is printed exactly" with scenarios {
-  expect printed_for([long_steps, ("7200", "3800"), ("300", "1e12")])
+  expect printed_for([long_steps, (:duration_s, "3800"), (:hold_s, "1e12")])
     .ends_with("since 3750 s, and the hold would end at 1000000003750 s.\n")
 }
 
@@ -162,10 +154,10 @@ test "the longest hold's end is printed exactly" with scenarios {
 fn restless_report(duration: Str) -> Text {
   printed_for([
     long_steps,
-    ("0.02", "0.2"),
-    ("300", "120"),
-    (`above_deg_s": 2`, `above_deg_s": 0.7`),
-    ("7200", duration),
+    (:pointing_gain, "0.2"),
+    (:hold_s, "120"),
+    (:resume_above_deg_s, "0.7"),
+    (:duration_s, duration),
   ])
 }
 
@@ -180,7 +172,7 @@ test "a hold is reported after the controller has gone back to damping too" with
 }
 
 test "it says when pointing lifted the rate to the threshold, and how high" with scenarios {
-  expect printed_for([("0.02", "0.5"), ("7200", "4100")]) == """
+  expect printed_for([(:pointing_gain, "0.5"), (:duration_s, "4100")]) == """
     Rates settled at 3678.3 s (61.3 min, 0.65 orbits).
     Switched to pointing at 3978.3 s.
     At 4100 s the rate is 1.150 deg/s, and +z is 29.0 deg from the field.
@@ -189,7 +181,7 @@ test "it says when pointing lifted the rate to the threshold, and how high" with
 }
 
 test "it says so even if the rate has fallen back" with scenarios {
-  expect printed_for([("0.02", "0.05"), ("7200", "5400")]) == """
+  expect printed_for([(:pointing_gain, "0.05"), (:duration_s, "5400")]) == """
     Rates settled at 3678.3 s (61.3 min, 0.65 orbits).
     Switched to pointing at 3978.3 s.
     At 5400 s the rate is 0.362 deg/s, and +z is 65.1 deg from the field.
@@ -208,7 +200,7 @@ test "an earlier spell of pointing doesn't count toward the rise or its peak" wi
     """
 }
 
-fn expect_refusal(changes: [(Str, Str)], message: Str) {
+fn expect_refusal(changes: [Change], message: Str) {
   with_mission(changes, () => {
     expect run_command("sat.json")
       == CommandResult { exit_code: 2, stderr: "detumble: {message}\n" }
@@ -217,38 +209,43 @@ fn expect_refusal(changes: [(Str, Str)], message: Str) {
 }
 
 test "a bad mission exits with 2" with scenarios {
-  expect_refusal([("97.4", "-1")], `sat.json: "orbit.inclination_deg": must be from 0 to 180`)
+  expect_refusal(
+    [(:inclination_deg, "-1")],
+    `sat.json: "orbit.inclination_deg": must be from 0 to 180`,
+  )
 }
 
 test "reversed thresholds exit with 2" with scenarios {
   expect_refusal(
-    [(`above_deg_s": 2`, `above_deg_s": 0.1`)],
+    [(:resume_above_deg_s, "0.1")],
     `sat.json: resume_above_deg_s must be at least settle_below_deg_s`,
   )
 }
 
 test "a step that's too long exits with 2" with scenarios {
   expect_refusal(
-    [(`"step_s": 0.1`, `"step_s": 30`)],
+    [(:step_s, "30")],
     "at 0 s, the satellite could turn over 180 deg in one step, so shorten step_s",
   )
 }
 
 // Makes the example a thin boom with one coil along it, in steps of 10 s.
-fn boom(inertia: Str, spin: Str, saturations: Str, duration: Str) -> List<(Str, Str)> {
+fn boom(moments: [Str; 3], spin: Str, saturations: Str, duration: Str) -> List<Change> {
   [
-    (`"xx": 0.036, "yy": 0.033, "zz": 0.007`, inertia),
-    ("0.12", "2"),
-    ("0.02", "0"),
-    ("[6, -4, 7]", spin),
-    ("[0.2, 0.2, 0.15]", saturations),
-    (`"step_s": 0.1`, `"step_s": 10`),
-    ("7200", duration),
+    (:xx, moments[0]),
+    (:yy, moments[1]),
+    (:zz, moments[2]),
+    (:damping_gain, "2"),
+    (:pointing_gain, "0"),
+    (:spin_deg_s, spin),
+    (:coil_saturation_a_m2, saturations),
+    (:step_s, "10"),
+    (:duration_s, duration),
   ]
 }
 
-const along_z = `"xx": 0.5, "yy": 0.5, "zz": 0.002`
-const along_x = `"xx": 0.003, "yy": 0.6, "zz": 0.6`
+const along_z = ["0.5", "0.5", "0.002"]
+const along_x = ["0.003", "0.6", "0.6"]
 
 test "a slow boom isn't refused as too fast" with scenarios {
   expect printed_for(boom(along_z, "[2, 2, 0]", "[0, 0, 2]", "2000")) == """
@@ -363,7 +360,7 @@ test "the plot of coil commands shows the rounded ones" with scenarios {
 
 test "a crowd of switches isn't painted over the rate that caused them" with scenarios {
   with_mission(
-    [long_steps, ("0.02", "0.2"), ("300", "10"), (`above_deg_s": 2`, `above_deg_s": 0.5`)],
+    [long_steps, (:pointing_gain, "0.2"), (:hold_s, "10"), (:resume_above_deg_s, "0.5")],
     () => {
       expect run_command("sat.json").stdout.count("Switched") > 100
       svg = read_file("plots/total_rate.svg") else panic("total_rate.svg is missing")
@@ -373,14 +370,14 @@ test "a crowd of switches isn't painted over the rate that caused them" with sce
 }
 
 test "a run that doesn't settle is plotted too, with no mark" with scenarios {
-  with_mission([("7200", "10")], () => {
+  with_mission([(:duration_s, "10")], () => {
     expect run_command("sat.json").exit_code == 0
     expect read_file("plots/total_rate.svg")?.count("class='mark'") == 0
   })
 }
 
 test "a new run replaces the last one's plots" with scenarios {
-  with_mission([("7200", "10")], () => {
+  with_mission([(:duration_s, "10")], () => {
     expect run_command("sat.json").exit_code == 0
     write_file("sat.json", model.askew.file())
     expect run_command("sat.json").exit_code == 0
@@ -389,14 +386,14 @@ test "a new run replaces the last one's plots" with scenarios {
 }
 
 test "if the plots can't be saved, it still prints the answer, and exits with 1" with scenarios {
-  with_mission([("7200", "10")], () => {
+  with_mission([(:duration_s, "10")], () => {
     result = run_command("sat.json -o sat.json/plots")
     expect result.exit_code == 1 and result.stdout.starts_with("Rates did not settle in 10 s.")
   })
 }
 
 test "a replay runs one release, with the ordinary report and plots" with scenarios {
-  with_mission([long_steps, ("7200", "5400")], () => {
+  with_mission([long_steps, (:duration_s, "5400")], () => {
     expect run_command("sat.json --replay 17") == CommandResult {
       stdout: "Rates settled at 4353 s (72.5 min, 0.77 orbits).\n"
         + "Switched to pointing at 4653 s.\n"
@@ -409,7 +406,7 @@ test "a replay runs one release, with the ordinary report and plots" with scenar
 
 // At the second spin, a release's figures are past what a mission file may hold.
 test "a replay that's too fast for the step is named" with scenarios {
-  with_mission([long_steps, ("[6, -4, 7]", each("[0, 0, 200]", "[1e12, 1e12, 1e12]"))], () => {
+  with_mission([long_steps, (:spin_deg_s, each("[0, 0, 200]", "[1e12, 1e12, 1e12]"))], () => {
     expect run_command("sat.json --replay 4") == CommandResult {
       exit_code: 2,
       stderr: "detumble: release 4: at 0 s, the satellite could turn over 180 deg in one step, "
@@ -422,7 +419,7 @@ test "a replay that's too fast for the step is named" with scenarios {
 
 test "a release's number is a whole number from 1 to 10000" with scenarios {
   option = each("--replay", "--releases")
-  with_mission([("7200", "0.1")], () => {
+  with_mission([(:duration_s, "0.1")], () => {
     for number in ["0", "-1", "10001", "2.5", "1e2", "0x10", "1_0", "ten", ""] {
       result = run_command("sat.json {option} {number}")
       expect result.exit_code == 2 and result.stdout == "" and result.stderr.contains(option)
@@ -435,7 +432,7 @@ test "a release's number is a whole number from 1 to 10000" with scenarios {
 }
 
 test "many releases are summed up in two percentages and the worst" with scenarios {
-  expect printed_for([long_steps, ("7200", "5400")], "--releases 20") == """
+  expect printed_for([long_steps, (:duration_s, "5400")], "--releases 20") == """
     Releases settled: 20 of 20, from 10.050 deg/s.
     50% had settled by 2763 s (46.0 min, 0.49 orbits).
     95% had settled by 4298 s (71.6 min, 0.76 orbits).
@@ -445,12 +442,12 @@ test "many releases are summed up in two percentages and the worst" with scenari
 }
 
 test "unsettled releases count, and the mission's own angles don't" with scenarios {
-  changes = [
+  changes: List<Change> = [
     long_steps,
-    ("7200", "3600"),
-    (`"spin_deg_s"`, `"roll_pitch_yaw_deg": [10, 20, 30], "spin_deg_s"`),
-    (`"altitude_km"`, `"start_deg": 45, "altitude_km"`),
-    (`"tilt_deg"`, `"pole_longitude_deg": 200, "tilt_deg"`),
+    (:duration_s, "3600"),
+    (:roll_pitch_yaw_deg, "[10, 20, 30]"),
+    (:start_deg, "45"),
+    (:pole_longitude_deg, "200"),
   ]
 
   expect printed_for(changes, "--releases 21") == """
@@ -464,12 +461,12 @@ test "unsettled releases count, and the mission's own angles don't" with scenari
 }
 
 // Of its first seven releases, three don't settle, and four settle and go back to damping.
-const mixed_fortunes = [
-  (`"step_s": 0.1`, `"step_s": 2`),
-  ("0.02", "0.2"),
-  ("300", "120"),
-  (`above_deg_s": 2`, `above_deg_s": 0.7`),
-  ("7200", "3100"),
+const mixed_fortunes: [Change] = [
+  (:step_s, "2"),
+  (:pointing_gain, "0.2"),
+  (:hold_s, "120"),
+  (:resume_above_deg_s, "0.7"),
+  (:duration_s, "3100"),
 ]
 
 test "it counts the releases that were cut off, and those that went back" with scenarios {
@@ -484,12 +481,12 @@ test "it counts the releases that were cut off, and those that went back" with s
 }
 
 test "it counts the releases whose rate pointing lifted, and names the highest" with scenarios {
-  changes = [
-    ("0.02", "0.5"),
-    ("[6, -4, 7]", "[2, 0, 0]"),
-    ("300", "100"),
-    (`"step_s": 0.1`, `"step_s": 0.5`),
-    ("7200", "1000"),
+  changes: List<Change> = [
+    (:pointing_gain, "0.5"),
+    (:spin_deg_s, "[2, 0, 0]"),
+    (:hold_s, "100"),
+    (:step_s, "0.5"),
+    (:duration_s, "1000"),
   ]
 
   expect printed_for(changes, "--releases 6") == """
@@ -502,7 +499,12 @@ test "it counts the releases whose rate pointing lifted, and names the highest" 
 }
 
 test "that count comes last, and may include releases that went back" with scenarios {
-  changes = [long_steps, ("0.02", "0.3"), (`above_deg_s": 2`, `above_deg_s": 1`), ("7200", "3400")]
+  changes: List<Change> = [
+    long_steps,
+    (:pointing_gain, "0.3"),
+    (:resume_above_deg_s, "1"),
+    (:duration_s, "3400"),
+  ]
   expect printed_for(changes, "--releases 10") == """
     Releases settled: 7 of 10, from 10.050 deg/s.
     50% had settled by 2760 s (46.0 min, 0.49 orbits).
@@ -515,7 +517,7 @@ test "that count comes last, and may include releases that went back" with scena
 }
 
 test "if no release settles, it gives the duration in whole steps" with scenarios {
-  changes = [("7200", "1000"), (`"step_s": 0.1`, `"step_s": 0.3`)]
+  changes: List<Change> = [(:duration_s, "1000"), (:step_s, "0.3")]
   expect printed_for(changes, "--releases 3") == """
     Releases settled: 0 of 3, from 10.050 deg/s.
     Fewer than 50% settled in 1000.2 s.
@@ -526,7 +528,7 @@ test "if no release settles, it gives the duration in whole steps" with scenario
 }
 
 test "if every release settles at 0 s, the first is the worst" with scenarios {
-  changes = [long_steps, ("[6, -4, 7]", "[0, 0, 0.1]"), ("7200", "300")]
+  changes: List<Change> = [long_steps, (:spin_deg_s, "[0, 0, 0.1]"), (:duration_s, "300")]
   expect printed_for(changes, "--releases 4") == """
     Releases settled: 4 of 4, from 0.100 deg/s.
     50% had settled by 0 s (0.0 min, 0.00 orbits).
@@ -537,7 +539,7 @@ test "if every release settles at 0 s, the first is the worst" with scenarios {
 
 test "releases that are too fast for the step exit with 2, and name the first" with scenarios {
   spin = each("[0, 0, 200]", "[1e12, 1e12, 1e12]")
-  with_mission([long_steps, ("[6, -4, 7]", spin), ("7200", "100")], () => {
+  with_mission([long_steps, (:spin_deg_s, spin), (:duration_s, "100")], () => {
     expect run_command("sat.json --releases 5") == CommandResult {
       exit_code: 2,
       stderr: "detumble: release 1: at 0 s, the satellite could turn over 180 deg in one step, "
@@ -550,7 +552,7 @@ test "releases that are too fast for the step exit with 2, and name the first" w
 // stops sooner than release 1 does.
 test "the lowest release that's too fast is named, as its replay names it" with scenarios {
   (spin, lowest) = each((160, 5), (163, 1))
-  with_mission([long_steps, ("[6, -4, 7]", "[0, 0, {spin}]"), ("7200", "10")], () => {
+  with_mission([long_steps, (:spin_deg_s, "[0, 0, {spin}]"), (:duration_s, "10")], () => {
     for number in 1..lowest {
       expect run_command("sat.json --replay {number} -o replays").exit_code == 0
     }
@@ -563,7 +565,7 @@ test "the lowest release that's too fast is named, as its replay names it" with 
 }
 
 test "--releases and --replay together are a bad command line" with scenarios {
-  with_mission([long_steps, ("7200", "5400")], () => {
+  with_mission([long_steps, (:duration_s, "5400")], () => {
     result = run_command("sat.json --releases 20 --replay 17")
     expect result.exit_code == 2 and result.stdout == ""
     expect result.stderr.contains("--releases and --replay can't be used together")
@@ -597,14 +599,14 @@ test "a replay, and the mission with a row pasted in, give that row's results" w
 }
 
 test "if the releases can't be saved, it still prints the answer, and exits with 1" with scenarios {
-  with_mission([("7200", "10")], () => {
+  with_mission([(:duration_s, "10")], () => {
     result = run_command("sat.json --releases 2 -o sat.json/plots")
     expect result.exit_code == 1 and result.stdout.starts_with("Releases settled: 0 of 2")
   })
 }
 
 test "settled.svg shows the table's times and marks the printed ones" with scenarios {
-  with_mission([long_steps, ("7200", "4620")], () => {
+  with_mission([long_steps, (:duration_s, "4620")], () => {
     printed = run_command("sat.json --releases 20").stdout
     expect printed.starts_with("Releases settled: 19 of 20")
     expect printed.contains("50% had settled by 2763 s") and printed.contains("by 4298 s")
@@ -621,16 +623,16 @@ test "settled.svg shows the table's times and marks the printed ones" with scena
 }
 
 // These give the example's coils a resolution. The first has just forward, off and reverse.
-const three_levels = ("0.15]", `0.15], "coil_resolution_a_m2": [0.2, 0.2, 0.15]`)
-const fine_levels = ("0.15]", `0.15], "coil_resolution_a_m2": [0.01, 0.01, 0.01]`)
+const three_levels: Change = (:coil_resolution_a_m2, "[0.2, 0.2, 0.15]")
+const fine_levels: Change = (:coil_resolution_a_m2, "[0.01, 0.01, 0.01]")
 
 test "a fine driver settles, and its commands are rounded while pointing too" with scenarios {
-  changes = [
+  changes: List<Change> = [
     fine_levels,
     long_steps,
-    ("[6, -4, 7]", "[0.5, -0.5, 2]"),
-    ("300", "60"),
-    ("7200", "800"),
+    (:spin_deg_s, "[0.5, -0.5, 2]"),
+    (:hold_s, "60"),
+    (:duration_s, "800"),
   ]
   expect printed_for(changes) == """
     Rates settled at 258 s (4.3 min, 0.05 orbits).
@@ -642,26 +644,27 @@ test "a fine driver settles, and its commands are rounded while pointing too" wi
 test "with just forward, off and reverse, the example doesn't settle" with scenarios {
   expect printed_for([three_levels])
     == "Rates did not settle in 7200 s.\nAt 7200 s the rate is 0.799 deg/s.\n"
-  expect printed_for([three_levels, long_steps, ("7200", "3000")])
+  expect printed_for([three_levels, long_steps, (:duration_s, "3000")])
     == "Rates did not settle in 3000 s.\nAt 3000 s the rate is 1.388 deg/s.\n"
 }
 
 test "one coil may be left unrounded" with scenarios {
   expect printed_for([
-    ("0.15]", `0.15], "coil_resolution_a_m2": [0, 0.1, 0.075]`),
-    ("[6, -4, 7]", "[1, -2, 1.5]"),
-    (`"step_s": 0.1`, `"step_s": 0.5`),
-    ("7200", "600"),
+    (:coil_resolution_a_m2, "[0, 0.1, 0.075]"),
+    (:spin_deg_s, "[1, -2, 1.5]"),
+    (:step_s, "0.5"),
+    (:duration_s, "600"),
   ]) == "Rates did not settle in 600 s.\nAt 600 s the rate is 0.922 deg/s.\n"
 }
 
 test "a pointing gain under half the resolution may do nothing" with scenarios {
   expect printed_for([
-    ("0.15]", `0.15], "coil_resolution_a_m2": [0.05, 0.05, 0.075]`),
-    ("[6, -4, 7]", `[0, 0, 0], "roll_pitch_yaw_deg": [70, 20, 0]`),
+    (:coil_resolution_a_m2, "[0.05, 0.05, 0.075]"),
+    (:spin_deg_s, "[0, 0, 0]"),
+    (:roll_pitch_yaw_deg, "[70, 20, 0]"),
     long_steps,
-    ("300", "10"),
-    ("7200", "300"),
+    (:hold_s, "10"),
+    (:duration_s, "300"),
   ]) == """
     Rates settled at 0 s (0.0 min, 0.00 orbits).
     Switched to pointing at 10 s.
@@ -670,12 +673,12 @@ test "a pointing gain under half the resolution may do nothing" with scenarios {
 }
 
 test "many releases and a replay use the rounded commands" with scenarios {
-  changes = [
-    ("0.15]", `0.15], "coil_resolution_a_m2": [0.025, 0.025, 0.075]`),
-    ("[6, -4, 7]", "[2, 0, 0]"),
+  changes: List<Change> = [
+    (:coil_resolution_a_m2, "[0.025, 0.025, 0.075]"),
+    (:spin_deg_s, "[2, 0, 0]"),
     long_steps,
-    ("300", "60"),
-    ("7200", "1500"),
+    (:hold_s, "60"),
+    (:duration_s, "1500"),
   ]
 
   expect printed_for(changes, "--releases 5") == """
@@ -690,7 +693,7 @@ test "many releases and a replay use the rounded commands" with scenarios {
 
 test "a bad resolution exits with 2, and names the entry" with scenarios {
   figures = each("[0.01, -0.01, 0.01]", "[0.01, 0.01]")
-  with_mission([("0.15]", "0.15], \"coil_resolution_a_m2\": {figures}")], () => {
+  with_mission([(:coil_resolution_a_m2, figures)], () => {
     result = run_command("sat.json")
     expect result.exit_code == 2 and result.stdout == ""
     expect result.stderr.contains("coil_resolution_a_m2")
@@ -699,12 +702,12 @@ test "a bad resolution exits with 2, and names the entry" with scenarios {
 
 test "a working coil that could never turn on is refused, in every kind of run" with scenarios {
   options = each("", "--releases 3", "--replay 2")
-  (figures, coil) = each(
-    (`[0.19, 0.19, 0.14], "coil_resolution_a_m2": [0.2, 0.2, 0.15]`, "x"),
-    (`[0.2, 0.2, 0.15], "coil_resolution_a_m2": [0.2, 0.2, 0.1501]`, "z"),
+  (saturations, resolutions, coil) = each(
+    ("[0.19, 0.19, 0.14]", "[0.2, 0.2, 0.15]", "x"),
+    ("[0.2, 0.2, 0.15]", "[0.2, 0.2, 0.1501]", "z"),
   )
 
-  with_mission([("[0.2, 0.2, 0.15]", figures)], () => {
+  with_mission([(:coil_saturation_a_m2, saturations), (:coil_resolution_a_m2, resolutions)], () => {
     expect run_command("sat.json {options}") == CommandResult {
       exit_code: 2,
       stderr: "detumble: sat.json: the {coil} coil could never turn on: "
@@ -721,10 +724,11 @@ test "a working coil that could never turn on is refused, in every kind of run" 
 
 test "a dead coil may have a resolution, and a live one needn't divide evenly" with scenarios {
   expect printed_for([
-    ("[0.2, 0.2, 0.15]", `[0.2, 0, 0.15], "coil_resolution_a_m2": [0.0667, 0.2, 0.15]`),
-    ("[6, -4, 7]", "[2, -1, 2]"),
+    (:coil_saturation_a_m2, "[0.2, 0, 0.15]"),
+    (:coil_resolution_a_m2, "[0.0667, 0.2, 0.15]"),
+    (:spin_deg_s, "[2, -1, 2]"),
     long_steps,
-    ("7200", "1000"),
+    (:duration_s, "1000"),
   ]) == "Rates did not settle in 1000 s.\nAt 1000 s the rate is 1.395 deg/s.\n"
 }
 
@@ -735,7 +739,7 @@ test "three zeros print and save the same as no resolutions" with scenarios {
   )
 
   with_mission(mixed_fortunes, () => {
-    zeros = cubesat(mixed_fortunes).replace("0.15]", `0.15], "coil_resolution_a_m2": [0, 0, 0]`)
+    zeros = cubesat(mixed_fortunes + [(:coil_resolution_a_m2, "[0, 0, 0]")])
     write_file("zeros.json", zeros)
     expect run_command("zeros.json -o zeros {options}") == run_command("sat.json {options}")
     for name in names.words() {

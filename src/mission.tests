@@ -1,11 +1,13 @@
 import math { pi }
 import ./model { Entries }
-import ./samples { cubesat }
+import ./samples { Entry, cubesat }
 
 fn is_near(a: F64, b: F64) -> Bool { (a - b).abs() <= b.abs() * 1e-12 }
 
-fn refusal(from: Str, to: Str) -> Text {
-  _ = parse(cubesat([(from, to)])) catch e {
+fn refusal(entry: Entry, value: Str) -> Text { verdict(cubesat([(entry, value)])) }
+
+fn verdict(source: Str) -> Text {
+  _ = parse(source) catch e {
     return match e {
       json.Error(error) => "{error}"
       Problem(problem) => problem.name
@@ -32,9 +34,9 @@ test "the example is converted to SI units and whole steps" {
 
 test "the optional angles are read" {
   mission = parse(cubesat([
-    (`"spin_deg_s"`, `"roll_pitch_yaw_deg": [0, 0, 90], "spin_deg_s"`),
-    (`"altitude_km"`, `"start_deg": 90, "altitude_km"`),
-    (`"tilt_deg"`, `"pole_longitude_deg": -180, "tilt_deg"`),
+    (:roll_pitch_yaw_deg, "[0, 0, 90]"),
+    (:start_deg, "90"),
+    (:pole_longitude_deg, "-180"),
   ]))
 
   expect is_near(mission.body.attitude.to_body(vec3(0.0, 1.0, 0.0)).x, 1.0)
@@ -43,62 +45,67 @@ test "the optional angles are read" {
 }
 
 test "a hold that isn't a whole number of steps is rounded up" {
-  expect parse(cubesat([(`"hold_s": 300`, `"hold_s": 0.21`)])).rule.hold_steps == 3
-  expect parse(cubesat([(`"hold_s": 300`, `"hold_s": 3e-1`)])).rule.hold_steps == 3
+  expect parse(cubesat([(:hold_s, "0.21")])).rule.hold_steps == 3
+  expect parse(cubesat([(:hold_s, "3e-1")])).rule.hold_steps == 3
 }
 
 test "a bad value is refused by name" {
-  expect refusal(`"step_s": 0.1`, `"step_s": 0`) == `"step_s": must be from 0.000001 to 1e12`
-  expect refusal("0.15]", "-0.15]") == `"satellite.coil_saturation_a_m2[2]": must be from 0 to 1e12`
-  expect refusal("97.4", "197.4") == `"orbit.inclination_deg": must be from 0 to 180`
-  expect refusal("0.12", `"NaN"`) == `"controller.damping_gain": must be from 0 to 1e12`
-  expect refusal(`"tilt_deg"`, `"pole_longitude": 3, "tilt_deg"`)
-    .ends_with("isn't allowed here. Did you mean pole_longitude_deg?")
-  expect refusal("0.007", "0.07") == "unreal_inertia"
-  expect refusal("0.007", `0.007, "xy": 0.01`) == "unreal_inertia"
-  expect refusal(`above_deg_s": 2`, `above_deg_s": 0.4`) == "thresholds_reversed"
-  expect refusal(`above_deg_s": 2`, `above_deg_s": 0.5`) == "accepted"
+  expect refusal(:step_s, "0") == `"step_s": must be from 0.000001 to 1e12`
+  expect refusal(:coil_saturation_a_m2, "[0.2, 0.2, -0.15]")
+    == `"satellite.coil_saturation_a_m2[2]": must be from 0 to 1e12`
+  expect refusal(:inclination_deg, "197.4") == `"orbit.inclination_deg": must be from 0 to 180`
+  expect refusal(:damping_gain, `"NaN"`) == `"controller.damping_gain": must be from 0 to 1e12`
+  expect verdict(
+    cubesat([(:pole_longitude_deg, "3")]).replace("pole_longitude_deg", "pole_longitude")
+  ).ends_with("isn't allowed here. Did you mean pole_longitude_deg?")
+  expect refusal(:zz, "0.07") == "unreal_inertia"
+  expect refusal(:xy, "0.01") == "unreal_inertia"
+  expect refusal(:resume_above_deg_s, "0.4") == "thresholds_reversed"
+  expect refusal(:resume_above_deg_s, "0.5") == "accepted"
 }
 
 test "a number is accepted at its limit, and refused past it" {
-  expect refusal("[6,", "[-1e12,") == "accepted" and refusal("[6,", "[1e12,") == "accepted"
-  expect refusal("[6,", each("[-1.1e12,", "[1.1e12,")).ends_with("must be from -1e12 to 1e12")
-  expect refusal("29.7", "1e-12") == "accepted" and refusal("29.7", "1e12") == "accepted"
-  expect refusal("29.7", each("9e-13", "1.1e12")).ends_with("must be from 1e-12 to 1e12")
-  expect refusal("0.12", "1.1e12").ends_with("must be from 0 to 1e12")
+  expect refusal(:spin_deg_s, "[{each("-1e12", "1e12")}, -4, 7]") == "accepted"
+  expect refusal(:spin_deg_s, "[{each("-1.1e12", "1.1e12")}, -4, 7]")
+    .ends_with("must be from -1e12 to 1e12")
+  expect refusal(:equator_microtesla, "1e-12") == "accepted"
+    and refusal(:equator_microtesla, "1e12") == "accepted"
+  expect refusal(:equator_microtesla, each("9e-13", "1.1e12"))
+    .ends_with("must be from 1e-12 to 1e12")
+  expect refusal(:damping_gain, "1.1e12").ends_with("must be from 0 to 1e12")
 }
 
 test "a hold that's negative or finer than a microsecond is refused, and not cut short" {
-  expect refusal("300", "-1") == `"controller.hold_s": must be from 0 to 1e12`
-  expect refusal("300", "0.1000004")
+  expect refusal(:hold_s, "-1") == `"controller.hold_s": must be from 0 to 1e12`
+  expect refusal(:hold_s, "0.1000004")
     == `"controller.hold_s": must have at most 6 digits after the point`
 }
 
-fn resolution_refusal(entry: Str) -> Text {
-  refusal("0.15]", "0.15], \"coil_resolution_a_m2\": {entry}")
-}
-
 test "the resolutions are read in order, and are 0 if they're left out" {
-  mission = parse(cubesat([("0.15]", `0.15], "coil_resolution_a_m2": [0.01, 0, 0.075]`)]))
+  mission = parse(cubesat([(:coil_resolution_a_m2, "[0.01, 0, 0.075]")]))
   expect mission.coils.resolution == vec3(0.01, 0.0, 0.075)
   expect parse(cubesat()).coils.resolution == vec3(0.0, 0.0, 0.0)
 }
 
 test "a resolution is 0, or from 1e-12 to 1e12" {
-  expect refusal("0.15]", each("0", "1e12") + `], "coil_resolution_a_m2": [0, 1e-12, 1e12]`)
-    == "accepted"
-  expect resolution_refusal("[0, {each("-0.01", "9e-13", "1e-300", "1.1e12", `"NaN"`)}, 0]")
-    == `"satellite.coil_resolution_a_m2[1]": must be 0, or from 1e-12 to 1e12`
+  expect verdict(cubesat([
+    (:coil_saturation_a_m2, "[0.2, 0.2, {each("0", "1e12")}]"),
+    (:coil_resolution_a_m2, "[0, 1e-12, 1e12]"),
+  ])) == "accepted"
+  expect refusal(
+    :coil_resolution_a_m2,
+    "[0, {each("-0.01", "9e-13", "1e-300", "1.1e12", `"NaN"`)}, 0]",
+  ) == `"satellite.coil_resolution_a_m2[1]": must be 0, or from 1e-12 to 1e12`
 }
 
 test "anything but a list of three resolutions is refused by name" {
   entry = each("[]", "[1, 1]", "[1, 1, 1, 1]", "1", "null", `{}`, "[1, null, 1]", `[1, "1", 1]`)
-  expect resolution_refusal(entry).starts_with(`"satellite.coil_resolution_a_m2`)
+  expect refusal(:coil_resolution_a_m2, entry).starts_with(`"satellite.coil_resolution_a_m2`)
 }
 
 test "a resolution may equal its saturation, and not be a last digit over it" {
-  expect resolution_refusal("[0.2, 0.2, 0.15]") == "accepted"
-  expect resolution_refusal("[0.2, 0.20000000000000004, 1]") == "idle y"
+  expect refusal(:coil_resolution_a_m2, "[0.2, 0.2, 0.15]") == "accepted"
+  expect refusal(:coil_resolution_a_m2, "[0.2, 0.20000000000000004, 1]") == "idle y"
 }
 
 type Figure = Int where 0 <= it <= 6

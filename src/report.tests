@@ -132,8 +132,7 @@ test "the table has a header, and a row with each release's figures and results"
 }
 
 test "every release's row, pasted into the mission, gives exactly that release" {
-  source =
-    cubesat([("[6, -4, 7]", each("[6, -4, 7]", "[0, 0, 0]", "[0, 1e-12, 0]", "[1e8, 0, 3]"))])
+  source = cubesat([(:spin_deg_s, each("[6, -4, 7]", "[0, 0, 0]", "[0, 1e-12, 0]", "[1e8, 0, 3]"))])
   plan = mission.parse(source)
   for number in 1..=10_000 {
     figures = plan.release(number)

@@ -1,32 +1,66 @@
 // Mission files and results for tests.
+import json
 import ./release
 import ./sweep { Trial }
 import ./timing { Seconds }
 
 const cubesat_bytes: [u8] = embed "../examples/cubesat.json"
 
-// Returns the example mission's text, after each replacement.
-pub fn cubesat(changes: [(Str, Str)] = []) -> Text {
-  var text = cubesat_bytes.utf8_lossy()
-  for (from, to) in changes {
-    expect text.count(from) == 1
-    text = text.replace(from, to)
-  }
-
-  text
+// A mission file's entries, and the objects that each is inside.
+pub table Entry        | inside: Str {
+  xx                   | "satellite inertia_kg_m2"
+  yy                   | "satellite inertia_kg_m2"
+  zz                   | "satellite inertia_kg_m2"
+  xy                   | "satellite inertia_kg_m2"
+  spin_deg_s           | "satellite"
+  roll_pitch_yaw_deg   | "satellite"
+  coil_saturation_a_m2 | "satellite"
+  coil_resolution_a_m2 | "satellite"
+  altitude_km          | "orbit"
+  inclination_deg      | "orbit"
+  start_deg            | "orbit"
+  equator_microtesla   | "field"
+  tilt_deg             | "field"
+  pole_longitude_deg   | "field"
+  damping_gain         | "controller"
+  pointing_gain        | "controller"
+  settle_below_deg_s   | "controller"
+  hold_s               | "controller"
+  resume_above_deg_s   | "controller"
+  step_s               | ""
+  duration_s           | ""
 }
 
-// Returns the example, or a variation of it, with a row of releases.csv pasted in.
+// An entry and its new value, which is JSON so that a test can give exact digits or a wrong type.
+pub type Change = (Entry, Text)
+
+pub const long_steps: Change = (:step_s, "1")
+pub const dead_coils: Change = (:coil_saturation_a_m2, "[0, 0, 0]")
+
+// Returns the example mission's file, with these entries replaced or added.
+pub fn cubesat(changes: [Change] = []) -> Text { changed(cubesat_bytes, changes) }
+
+fn changed(source: [u8], changes: [Change]) -> Text {
+  var file = json.parse(source).tree()
+  for (entry, value) in changes {
+    expect file.put_at(entry.inside.words().list() + [entry.name], json.parse(value).tree())
+  }
+
+  file.json()
+}
+
+// Returns a mission's file with a row of releases.csv pasted in.
 pub fn pasted(source: Str, row: Str) -> Text {
   [_, x, y, z, start, roll, pitch, yaw, pole, _, _, _] = row.split(',').list() else {
     panic("a row has twelve cells")
   }
 
-  (before, some(from_spin)) = source.cut_text(`"spin_deg_s"`) else panic("it has a spin")
-  (_, some(after)) = from_spin.cut(']') else panic("the spin is a list")
-  "{before}\"spin_deg_s\": [{x}, {y}, {z}], \"roll_pitch_yaw_deg\": [{roll}, {pitch}, {yaw}]{after}"
-    .replace(`"altitude_km"`, "\"start_deg\": {start}, \"altitude_km\"")
-    .replace(`"tilt_deg"`, "\"pole_longitude_deg\": {pole}, \"tilt_deg\"")
+  changed(source, [
+    (:spin_deg_s, "[{x}, {y}, {z}]"),
+    (:start_deg, start),
+    (:roll_pitch_yaw_deg, "[{roll}, {pitch}, {yaw}]"),
+    (:pole_longitude_deg, pole),
+  ])
 }
 
 // Returns a release's result, without running it.

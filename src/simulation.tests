@@ -1,10 +1,8 @@
 import vectors { vec3 }
 import ./model { Entries }
-import ./samples { cubesat }
+import ./samples { Change, cubesat, dead_coils, long_steps }
 
-const long_steps = (`"step_s": 0.1`, `"step_s": 1`)
-
-fn fly(changes: [(Str, Str)]) -> (Outcome, List<Sample>) {
+fn fly(changes: [Change]) -> (Outcome, List<Sample>) {
   var samples = List<Sample>()
   outcome = run(mission.parse(cubesat(changes)), sample => samples.push(sample))
   (outcome, samples)
@@ -28,7 +26,7 @@ fn expected_changes(samples: [Sample], hold: Int, settle: F64, resume: F64) -> L
 }
 
 test "the example stops tumbling, switches once, and ends up along the field" {
-  (outcome, samples) = fly([long_steps, ("7200", "14400")])
+  (outcome, samples) = fly([long_steps, (:duration_s, "14400")])
   expect samples.size == 14_401 and samples[14_400].time == 14_400
   expect outcome.changes.size == 1
   expect outcome.changes == expected_changes(samples, 300, 0.5, 2.0)
@@ -37,13 +35,13 @@ test "the example stops tumbling, switches once, and ends up along the field" {
 }
 
 test "a pointing gain that stirs the tumble up again sends it back to damping" {
-  (outcome, samples) = fly([long_steps, ("0.02", "0.2"), (`above_deg_s": 2`, `above_deg_s": 0.5`)])
+  (outcome, samples) = fly([long_steps, (:pointing_gain, "0.2"), (:resume_above_deg_s, "0.5")])
   expect outcome.changes.size >= 3
   expect outcome.changes == expected_changes(samples, 300, 0.5, 0.5)
 }
 
 test "the recorded commands reach each coil's saturation, and never pass it" {
-  (_, samples) = fly([long_steps, ("7200", "600")])
+  (_, samples) = fly([long_steps, (:duration_s, "600")])
   expect samples.map(sample => sample.command.x.abs()).max() == 0.2
   expect samples.map(sample => sample.command.y.abs()).max() == 0.2
   expect samples.map(sample => sample.command.z.abs()).max() == 0.15
@@ -52,13 +50,17 @@ test "the recorded commands reach each coil's saturation, and never pass it" {
 // These have a ball spin about x, in a steady field of 30 microteslas along z.
 fn ball_rate_after_1000_s(gain: Str, saturation: Str) -> F64 {
   (outcome, _) = fly([
-    (`"xx": 0.036, "yy": 0.033, "zz": 0.007`, `"xx": 0.03, "yy": 0.03, "zz": 0.03`),
-    ("[6, -4, 7]", "[10, 0, 0]"),
-    ("[0.2, 0.2, 0.15]", saturation),
-    (`500, "inclination_deg": 97.4`, `1e-9, "inclination_deg": 0`),
-    (`29.7, "tilt_deg": 9.2`, `30, "tilt_deg": 0`),
-    ("0.12", gain),
-    ("7200", "1000"),
+    (:xx, "0.03"),
+    (:yy, "0.03"),
+    (:zz, "0.03"),
+    (:spin_deg_s, "[10, 0, 0]"),
+    (:coil_saturation_a_m2, saturation),
+    (:altitude_km, "1e-9"),
+    (:inclination_deg, "0"),
+    (:equator_microtesla, "30"),
+    (:tilt_deg, "0"),
+    (:damping_gain, gain),
+    (:duration_s, "1000"),
   ])
 
   outcome.final_rate.to_degrees()
@@ -79,7 +81,7 @@ test "with dead coils, nothing slows it" {
 }
 
 test "a spin that's too fast for the step stops the run" {
-  expect fly([long_steps, ("[6, -4, 7]", "[200, 0, 0]")]) fails TooFast { time: 0 }
+  expect fly([long_steps, (:spin_deg_s, "[200, 0, 0]")]) fails TooFast { time: 0 }
 }
 
 test "a run that's spun up until it's too fast stops at the step that it can't take" {
@@ -106,15 +108,17 @@ test "a run that's spun up until it's too fast stops at the step that it can't t
 
 // The Runge-Kutta steps used to wear this wobble down, until the run said that it had settled.
 test "with dead coils, a wobble that's just over the threshold never settles" {
-  inertia = each(`"xx": 0.01, "yy": 0.01, "zz": 0.02`, `"xx": 0.035, "yy": 0.035, "zz": 0.001`)
+  (across, along) = each(("0.01", "0.02"), ("0.035", "0.001"))
   (outcome, _) = fly([
     long_steps,
-    (`"xx": 0.036, "yy": 0.033, "zz": 0.007`, inertia),
-    ("[6, -4, 7]", "[60, 0, 80]"),
-    ("[0.2, 0.2, 0.15]", "[0, 0, 0]"),
-    (`below_deg_s": 0.5`, `below_deg_s": 99.999999`),
-    (`above_deg_s": 2`, `above_deg_s": 200`),
-    ("7200", "400"),
+    (:xx, across),
+    (:yy, across),
+    (:zz, along),
+    (:spin_deg_s, "[60, 0, 80]"),
+    dead_coils,
+    (:settle_below_deg_s, "99.999999"),
+    (:resume_above_deg_s, "200"),
+    (:duration_s, "400"),
   ])
 
   expect outcome.changes.is_empty()
@@ -140,13 +144,14 @@ test "a coasting satellite settles only if its rate is really under the threshol
   share = each(99_999_999, 100_000_000, 100_000_001)
   threshold = "{rate * share}e-{places + 8}"
   (outcome, _) = fly([
-    (`0.036, "yy": 0.033`, `0.035, "yy": 0.035`),
-    ("7200", "5"),
-    ("300", "0"),
-    ("[0.2, 0.2, 0.15]", "[0, 0, 0]"),
-    ("[6, -4, 7]", "[{x}e-{places}, {y}e-{places}, {z}e-{places}]"),
-    (`below_deg_s": 0.5`, "below_deg_s\": {threshold}"),
-    (`above_deg_s": 2`, "above_deg_s\": {threshold}"),
+    (:xx, "0.035"),
+    (:yy, "0.035"),
+    (:duration_s, "5"),
+    (:hold_s, "0"),
+    dead_coils,
+    (:spin_deg_s, "[{x}e-{places}, {y}e-{places}, {z}e-{places}]"),
+    (:settle_below_deg_s, threshold),
+    (:resume_above_deg_s, threshold),
   ])
 
   if share > 100_000_000 {
@@ -192,11 +197,8 @@ test "rounded commands move the satellite as the plain model's do, through both 
 }
 
 test "a run's commands are whole multiples, up to the last within each saturation" {
-  (_, samples) = fly([
-    long_steps,
-    ("0.15]", `0.15], "coil_resolution_a_m2": [0.125, 0.0625, 0.05]`),
-    ("7200", "600"),
-  ])
+  (_, samples) =
+    fly([long_steps, (:coil_resolution_a_m2, "[0.125, 0.0625, 0.05]"), (:duration_s, "600")])
 
   for (i, levels) in [
     (0, "-0.125 0 0.125"),

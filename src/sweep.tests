@@ -1,5 +1,5 @@
 import ./model { Entries }
-import ./samples { cubesat, trial }
+import ./samples { cubesat, dead_coils, trial }
 
 fn settling_at(times: [Seconds?]) -> List<Trial> {
   List.filled_by(times.size, i => trial(i + 1, times[i]))
@@ -47,11 +47,7 @@ test "of those that didn't settle, the worst ended fastest, and is the lowest of
 }
 
 test "rounding doesn't pick the worst of releases that all keep their rate" {
-  coasting = cubesat([
-    (`0.036, "yy": 0.033`, `0.035, "yy": 0.035`),
-    ("[0.2, 0.2, 0.15]", "[0, 0, 0]"),
-    ("7200", "20"),
-  ])
+  coasting = cubesat([(:xx, "0.035"), (:yy, "0.035"), dead_coils, (:duration_s, "20")])
 
   expect worst(run(mission.parse(coasting), 40)).number == 1
 }
