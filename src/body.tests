@@ -1,5 +1,6 @@
 import ./orbit { Dipole, Orbit }
 import ./release
+import ./samples { scaled }
 
 // Along this orbit the field is a steady 30 microteslas, toward inertial +z.
 const steady = Field {
@@ -81,7 +82,7 @@ test "with the coils off, no shape of body loses more than rounding" (
   skew: [i8; 3],
   spin: [i8; 3],
 ) {
-  var body = released(box(sides, skew), vec3(F64(spin[0]), F64(spin[1]), F64(spin[2])) / 100.0)
+  var body = released(box(sides, skew), scaled(spin, 0.01))
   energy = body.energy()
   momentum = body.momentum().length()
   body.run(coils_off, 20, 1.0)

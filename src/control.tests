@@ -1,9 +1,8 @@
 import ./coils { Coils }
+import ./samples { scaled }
 
 const gains = Gains { damping: 5e4, pointing: 0.02 }
 const still = vec3(0.0, 0.0, 0.0)
-
-fn scaled(v: [i8; 3], scale: F64) -> Vec3<F64> { vec3(F64(v[0]), F64(v[1]), F64(v[2])) * scale }
 
 test "damping never adds energy in a steady field, however the coils saturate" (
   spin: [i8; 3],

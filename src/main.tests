@@ -1,7 +1,7 @@
 import server/scenarios { CommandResult, read_file, run_command, write_file }
 import ./drawing { Drawing }
 import ./model { Entries }
-import ./samples { Change, cubesat, dead_coils, long_steps, pasted }
+import ./samples { Change, Flight, cubesat, dead_coils, fly, long_steps, pasted }
 
 fn with_mission(changes: [Change], scene: fn()) {
   scenarios.run(main, autostart: false, files: [("sat.json", cubesat(changes))], scene)
@@ -300,8 +300,7 @@ fn saved(name: Str) -> Drawing {
 
 // Runs the command, and compares each saved curve and mark with every step of the same mission.
 fn expect_plots_show_run(source: Str, also: fn()) {
-  var samples = List<simulation.Sample>()
-  outcome = simulation.run(mission.parse(source), sample => samples.push(sample))
+  Flight { outcome, samples, .. } = fly(source)
   series = samples.map(sample => (F64(sample.time.units) / 1e6, sample))
   scenarios.run(main, autostart: false, files: [("sat.json", source)], () => {
     expect run_command("sat.json").exit_code == 0

@@ -110,6 +110,12 @@ pub fn Entries.rows(self) -> List<Row> {
   rows
 }
 
+// The steps at which the mode isn't what it was before. A run starts in damping mode.
+pub fn switch_steps(rows: [Row]) -> List<Int> {
+  steps = List.filled_by(rows.size, i => i)
+  steps.filter(i => rows[i].is_pointing != (i > 0 and rows[i - 1].is_pointing))
+}
+
 // Goes out from zero a level at a time, while the next is within the saturation and no further from
 // what's wanted. The tests use figures of a few decimal places.
 fn given(wanted: F64, saturation: F64, resolution: F64) -> F64 {

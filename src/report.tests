@@ -1,20 +1,22 @@
 import vectors { vec3 }
 import ./model { Entries }
 import ./release
-import ./samples { cubesat, pasted, trial }
+import ./samples { Flight, cubesat, fly, pasted, trial }
 
-// Returns the report's lines, and each step's total rate in degrees a second.
-fn fly(entries: Entries) -> (List<Text>, List<F64>) {
-  plan = mission.parse(entries.file())
-  var rates = List<F64>()
-  outcome = simulation.run(plan, sample => rates.push(sample.rate.length().to_degrees()))
-  (write(plan, outcome).lines().map(line => Text(line)), rates)
+fn report_lines(flight: Flight) -> List<Text> {
+  write(flight.plan, flight.outcome).lines().map(line => Text(line))
+}
+
+// Returns each step's total rate, in degrees a second.
+fn total_rates(flight: Flight) -> List<F64> {
+  flight.samples.map(sample => sample.rate.length().to_degrees())
 }
 
 test "wherever a run is cut off, it adds the line that the plain model does, or none" {
   rows = model.askew.rows()
   for steps in 1..rows.size {
-    (lines, _) = fly(Entries { ..model.askew, duration: F64(steps) * model.askew.step })
+    entries = Entries { ..model.askew, duration: F64(steps) * model.askew.step }
+    lines = report_lines(fly(entries.file()))
     final_state = lines.find_where(line => line.starts_with("At ")) else panic("no final state")
     expect lines[final_state + 1..].join("\n")
       == (model.askew.added_line(rows[..steps + 1]) else "")
@@ -48,9 +50,11 @@ test "run to the hold's reported end, a mission switches just then if its rate s
     duration: F64(duration) / 10.0,
   }
 
-  (lines, rates) = fly(entries)
+  flight = fly(entries.file())
+  (lines, rates) = (report_lines(flight), total_rates(flight))
   end = number_after("the hold would end at ", lines[lines.size - 1]) else return
-  (longer_lines, longer_rates) = fly(Entries { ..entries, duration: end })
+  longer = fly(Entries { ..entries, duration: end }.file())
+  (longer_lines, longer_rates) = (report_lines(longer), total_rates(longer))
   expect longer_rates.size > rates.size and longer_rates[..rates.size] == rates
 
   switches = lines.filter(line => line.starts_with("Switched"))

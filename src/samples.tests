@@ -1,6 +1,9 @@
-// Mission files and results for tests.
+// The missions, runs and results that tests share.
 import json
+import vectors { Vec3, vec3 }
+import ./mission { Mission }
 import ./release
+import ./simulation { Outcome, Sample }
 import ./sweep { Trial }
 import ./timing { Seconds }
 
@@ -63,6 +66,16 @@ pub fn pasted(source: Str, row: Str) -> Text {
   ])
 }
 
+// A run of a mission, with every one of its samples.
+pub data Flight { plan: Mission, outcome: Outcome, samples: List<Sample> }
+
+pub fn fly(source: Str) -> Flight {
+  plan = mission.parse(source)
+  var samples = List<Sample>()
+  outcome = simulation.run(plan, sample => samples.push(sample))
+  Flight { plan, outcome, samples }
+}
+
 // Returns a release's result, without running it.
 pub fn trial(number: release.Number, settled: Seconds?) -> Trial {
   Trial {
@@ -75,3 +88,6 @@ pub fn trial(number: release.Number, settled: Seconds?) -> Trial {
     rise: none,
   }
 }
+
+// Makes a vector from generated whole numbers.
+pub fn scaled(v: [i8; 3], scale: F64) -> Vec3<F64> { vec3(F64(v[0]), F64(v[1]), F64(v[2])) * scale }

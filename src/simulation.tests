@@ -1,12 +1,6 @@
 import vectors { vec3 }
 import ./model { Entries }
-import ./samples { Change, cubesat, dead_coils, long_steps }
-
-fn fly(changes: [Change]) -> (Outcome, List<Sample>) {
-  var samples = List<Sample>()
-  outcome = run(mission.parse(cubesat(changes)), sample => samples.push(sample))
-  (outcome, samples)
-}
+import ./samples { Flight, cubesat, dead_coils, fly, long_steps, scaled }
 
 // Works out the switches again from the recorded rates, for steps of 1 s.
 fn expected_changes(samples: [Sample], hold: Int, settle: F64, resume: F64) -> List<ModeChange> {
@@ -26,7 +20,7 @@ fn expected_changes(samples: [Sample], hold: Int, settle: F64, resume: F64) -> L
 }
 
 test "the example stops tumbling, switches once, and ends up along the field" {
-  (outcome, samples) = fly([long_steps, (:duration_s, "14400")])
+  Flight { outcome, samples, .. } = fly(cubesat([long_steps, (:duration_s, "14400")]))
   expect samples.size == 14_401 and samples[14_400].time == 14_400
   expect outcome.changes.size == 1
   expect outcome.changes == expected_changes(samples, 300, 0.5, 2.0)
@@ -35,13 +29,14 @@ test "the example stops tumbling, switches once, and ends up along the field" {
 }
 
 test "a pointing gain that stirs the tumble up again sends it back to damping" {
-  (outcome, samples) = fly([long_steps, (:pointing_gain, "0.2"), (:resume_above_deg_s, "0.5")])
+  Flight { outcome, samples, .. } =
+    fly(cubesat([long_steps, (:pointing_gain, "0.2"), (:resume_above_deg_s, "0.5")]))
   expect outcome.changes.size >= 3
   expect outcome.changes == expected_changes(samples, 300, 0.5, 0.5)
 }
 
 test "the recorded commands reach each coil's saturation, and never pass it" {
-  (_, samples) = fly([long_steps, (:duration_s, "600")])
+  samples = fly(cubesat([long_steps, (:duration_s, "600")])).samples
   expect samples.map(sample => sample.command.x.abs()).max() == 0.2
   expect samples.map(sample => sample.command.y.abs()).max() == 0.2
   expect samples.map(sample => sample.command.z.abs()).max() == 0.15
@@ -49,7 +44,7 @@ test "the recorded commands reach each coil's saturation, and never pass it" {
 
 // These have a ball spin about x, in a steady field of 30 microteslas along z.
 fn ball_rate_after_1000_s(gain: Str, saturation: Str) -> F64 {
-  (outcome, _) = fly([
+  outcome = fly(cubesat([
     (:xx, "0.03"),
     (:yy, "0.03"),
     (:zz, "0.03"),
@@ -61,7 +56,7 @@ fn ball_rate_after_1000_s(gain: Str, saturation: Str) -> F64 {
     (:tilt_deg, "0"),
     (:damping_gain, gain),
     (:duration_s, "1000"),
-  ])
+  ])).outcome
 
   outcome.final_rate.to_degrees()
 }
@@ -81,7 +76,7 @@ test "with dead coils, nothing slows it" {
 }
 
 test "a spin that's too fast for the step stops the run" {
-  expect fly([long_steps, (:spin_deg_s, "[200, 0, 0]")]) fails TooFast { time: 0 }
+  expect fly(cubesat([long_steps, (:spin_deg_s, "[200, 0, 0]")])) fails TooFast { time: 0 }
 }
 
 test "a run that's spun up until it's too fast stops at the step that it can't take" {
@@ -109,7 +104,7 @@ test "a run that's spun up until it's too fast stops at the step that it can't t
 // The Runge-Kutta steps used to wear this wobble down, until the run said that it had settled.
 test "with dead coils, a wobble that's just over the threshold never settles" {
   (across, along) = each(("0.01", "0.02"), ("0.035", "0.001"))
-  (outcome, _) = fly([
+  outcome = fly(cubesat([
     long_steps,
     (:xx, across),
     (:yy, across),
@@ -119,7 +114,7 @@ test "with dead coils, a wobble that's just over the threshold never settles" {
     (:settle_below_deg_s, "99.999999"),
     (:resume_above_deg_s, "200"),
     (:duration_s, "400"),
-  ])
+  ])).outcome
 
   expect outcome.changes.is_empty()
   expect (outcome.final_rate.to_degrees() - 100.0).abs() < 1e-9
@@ -143,7 +138,7 @@ test "a coasting satellite settles only if its rate is really under the threshol
   // The threshold is this many hundred-millionths of the rate. A symmetric body keeps its rate.
   share = each(99_999_999, 100_000_000, 100_000_001)
   threshold = "{rate * share}e-{places + 8}"
-  (outcome, _) = fly([
+  outcome = fly(cubesat([
     (:xx, "0.035"),
     (:yy, "0.035"),
     (:duration_s, "5"),
@@ -152,7 +147,7 @@ test "a coasting satellite settles only if its rate is really under the threshol
     (:spin_deg_s, "[{x}e-{places}, {y}e-{places}, {z}e-{places}]"),
     (:settle_below_deg_s, threshold),
     (:resume_above_deg_s, threshold),
-  ])
+  ])).outcome
 
   if share > 100_000_000 {
     expect outcome.changes == [ModeChange { time: 0, to: :pointing }]
@@ -163,22 +158,21 @@ test "a coasting satellite settles only if its rate is really under the threshol
 
 // Compares every step with the plain model's, and returns the switches.
 fn expect_as_modeled(entries: Entries) -> List<ModeChange> {
-  var samples = List<Sample>()
-  outcome = run(mission.parse(entries.file()), sample => samples.push(sample))
+  Flight { outcome, samples, .. } = fly(entries.file())
   rows = entries.rows()
   expect samples.size == rows.size
 
-  var changes = List<ModeChange>()
   for i, row in rows {
     sample = samples[i]
     expect timing.to_float(sample.time) == F64(i) * entries.step
     expect (sample.rate * 1.0.to_degrees() - row.rate).length() < 1e-4
     expect (sample.command - row.command).length() < 1e-4
-    if row.is_pointing != (i > 0 and rows[i - 1].is_pointing) {
-      to: Mode = if row.is_pointing { :pointing } else { :damping }
-      changes.push(ModeChange { time: sample.time, to })
-    }
   }
+
+  changes = model.switch_steps(rows).map(i => ModeChange {
+    time: samples[i].time,
+    to: if rows[i].is_pointing { :pointing } else { :damping },
+  })
 
   end = rows[rows.size - 1]
   expect (outcome.final_rate.to_degrees() - end.rate.length()).abs() < 1e-4
@@ -197,8 +191,11 @@ test "rounded commands move the satellite as the plain model's do, through both 
 }
 
 test "a run's commands are whole multiples, up to the last within each saturation" {
-  (_, samples) =
-    fly([long_steps, (:coil_resolution_a_m2, "[0.125, 0.0625, 0.05]"), (:duration_s, "600")])
+  samples = fly(cubesat([
+    long_steps,
+    (:coil_resolution_a_m2, "[0.125, 0.0625, 0.05]"),
+    (:duration_s, "600"),
+  ])).samples
 
   for (i, levels) in [
     (0, "-0.125 0 0.125"),
@@ -210,8 +207,6 @@ test "a run's commands are whole multiples, up to the last within each saturatio
     expect commands == levels.words().filter_map(level => level.to_float())
   }
 }
-
-fn scaled(v: [i8; 3], scale: F64) -> Vec3<F64> { vec3(F64(v[0]), F64(v[1]), F64(v[2])) * scale }
 
 type HalfTurn = Int where 0 <= it <= 180
 

@@ -65,9 +65,7 @@ fn expect_as_modeled(duration: F64) -> List<Trial> {
   trials = run(mission.parse(entries.file()), 24)
   for found in trials {
     rows = entries.release(found.number).rows()
-    switches = List
-      .filled_by(rows.size, i => i)
-      .filter(i => rows[i].is_pointing != (i > 0 and rows[i - 1].is_pointing))
+    switches = model.switch_steps(rows)
     final_rate = rows[rows.size - 1].rate.length()
 
     // The hold of 4.2 s takes nine steps.
