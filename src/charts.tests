@@ -103,22 +103,14 @@ fn extreme_entries(n: [Amount; 13], pace: Pace) -> List<Change> {
   ]
 }
 
-test "any mission is either refused or plotted in full" (n: [Amount; 13], pace: Pace) {
-  expect_refused_or_plotted(cubesat(extreme_entries(n, pace)))
-}
-
-test "any mission with resolutions is either refused or plotted in full" (
+test "any mission, with or without resolutions, is either refused or plotted in full" (
   n: [Amount; 13],
   pace: Pace,
   gaps: [Amount; 3],
 ) {
-  resolutions = "[{gaps[0].text}, {gaps[1].text}, {gaps[2].text}]"
-  expect_refused_or_plotted(
-    cubesat(extreme_entries(n, pace) + [(:coil_resolution_a_m2, resolutions)])
-  )
-}
-
-fn expect_refused_or_plotted(source: Str) {
+  resolutions: Change = (:coil_resolution_a_m2, "[{gaps[0].text}, {gaps[1].text}, {gaps[2].text}]")
+  entries = extreme_entries(n, pace)
+  source = each(cubesat(entries), cubesat(entries + [resolutions]))
   plan = mission.parse(source) catch mission.Problem(_) | mission.IdleCoil(_) { return }
   var recording = Recording(plan)
   outcome = simulation.run(plan, sample => recording.add(sample)) catch simulation.TooFast(_) {

@@ -3,20 +3,9 @@ import ./samples { scaled }
 
 const gains = Gains { damping: 5e4, pointing: 0.02 }
 const still = vec3(0.0, 0.0, 0.0)
+const unrounded = vec3(0.0, 0.0, 0.0)
 
-test "damping never adds energy in a steady field, however the coils saturate" (
-  spin: [i8; 3],
-  direction: [i8; 3],
-  strengths: [i8; 3],
-) {
-  rate = scaled(spin, 0.01)
-  field = scaled(direction, 1e-6)
-  var coils = Coils.off(scaled(strengths, 0.01).abs())
-  coils.drive(wanted_moment(:damping, gains, field, field.cross(rate)))
-  expect coils.command.cross(field).dot(rate) <= 1e-18
-}
-
-test "damping never adds energy in a steady field, however its commands are rounded" (
+test "damping never adds energy in a steady field, however its commands saturate or are rounded" (
   spin: [i8; 3],
   direction: [i8; 3],
   strengths: [i8; 3],
@@ -24,7 +13,8 @@ test "damping never adds energy in a steady field, however its commands are roun
 ) {
   rate = scaled(spin, 0.01)
   field = scaled(direction, 1e-6)
-  var coils = Coils.off(scaled(strengths, 0.01).abs(), scaled(resolutions, 0.003).abs())
+  resolution = each(unrounded, scaled(resolutions, 0.003).abs())
+  var coils = Coils.off(scaled(strengths, 0.01).abs(), resolution)
   coils.drive(wanted_moment(:damping, gains, field, field.cross(rate)))
   expect coils.command.cross(field).dot(rate) <= 1e-18
 }
