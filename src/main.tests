@@ -1,76 +1,100 @@
+import arrays
 import server/scenarios { CommandResult, read_file, run_command, write_file }
 import ./drawing { Drawing }
 import ./model { Entries }
 import ./samples { Change, Flight, cubesat, dead_coils, fly, long_steps, pasted }
 
-fn with_mission(changes: [Change], scene: fn()) {
-  scenarios.run(main, autostart: false, files: [("sat.json", cubesat(changes))], scene)
+const plot_names = ["body_rates.svg", "total_rate.svg", "coil_commands.svg"]
+const sweep_names = ["releases.csv", "settled.svg"]
+
+// Plays a scene on a simulated machine that has this mission in sat.json.
+fn with_mission(source: Str, scene: fn()) {
+  scenarios.run(main, autostart: false, files: [("sat.json", source)], scene)
 }
 
-// A separate model, which used rotation matrices, gave the same figures.
-test "it prints when the rates settle, and the switch one hold later" with scenarios {
-  with_mission([long_steps], () => {
-    expect run_command("sat.json") == CommandResult {
-      stdout: "Rates settled at 3750 s (62.5 min, 0.66 orbits).\n"
-        + "Switched to pointing at 4050 s.\n"
-        + "At 7200 s the rate is 0.150 deg/s, and +z is 1.1 deg from the field.\n",
-    }
-  })
-}
-
-test "a run that ends before the hold is over hasn't settled" with scenarios {
-  with_mission([(:spin_deg_s, "[0, 0, 0.1]"), dead_coils, (:duration_s, "299.9")], () => {
-    expect run_command("sat.json") == CommandResult {
-      stdout: "Rates did not settle in 299.9 s.\nAt 299.9 s the rate is 0.100 deg/s.\n"
-        + "The rate has been under the settle threshold since 0 s, and the hold would end at 300 s.\n",
-    }
-  })
-}
-
-test "a satellite that's released quiet has settled at 0 s" with scenarios {
-  with_mission([(:spin_deg_s, "[0, 0, 0.1]"), dead_coils, (:duration_s, "300")], () => {
-    expect run_command("sat.json").stdout
-      .starts_with("Rates settled at 0 s (0.0 min, 0.00 orbits).\nSwitched to pointing at 300 s.\n")
-  })
-}
-
-test "a satellite that coasts at just the threshold hasn't settled" with scenarios {
-  (spin, rate) = each(("[1, 2, 2]", "3"), ("[2, 3, 6]", "7"))
-  with_mission(
-    [
-      (:xx, "0.035"),
-      (:yy, "0.035"),
-      (:spin_deg_s, spin),
-      dead_coils,
-      (:settle_below_deg_s, rate),
-      (:resume_above_deg_s, "10"),
-      (:duration_s, "400"),
-    ],
-    () => {
-      expect run_command("sat.json").stdout
-        == "Rates did not settle in 400 s.\nAt 400 s the rate is {rate}.000 deg/s.\n"
-    },
-  )
-}
-
-test "it says so if the rates don't stay settled" with scenarios {
-  with_mission([long_steps, (:pointing_gain, "0.2"), (:resume_above_deg_s, "0.5")], () => {
-    lines = run_command("sat.json").stdout.lines().map(line => Text(line))
-    expect lines[0].starts_with("Rates first settled at") and lines[0].ends_with("but rose again.")
-    expect lines[2].starts_with("Switched to damping at")
-  })
-}
-
-// Returns what it prints for a mission whose steps and switches the plain model confirms.
-fn askew_report(duration: F64) -> Text {
+// Runs a mission that should succeed, and returns its report.
+fn printed_for(source: Str, options: Str = "") -> Text {
   var printed = ""
-  source = Entries { ..model.askew, duration }.file()
-  scenarios.run(main, autostart: false, files: [("sat.json", source)], () => {
-    printed = run_command("sat.json").stdout
+  with_mission(source, () => {
+    result = run_command("sat.json {options}")
+    expect result.exit_code == 0 and result.stderr == ""
+    printed = result.stdout
   })
 
   printed
 }
+
+fn saved_text(name: Str, folder: Str = "plots") -> Text {
+  read_file("{folder}/{name}") else panic("{name} is missing")
+}
+
+fn saved_plot(name: Str) -> Drawing { drawing.read_plot(saved_text(name)) }
+
+fn is_saved(name: Str) -> Bool { read_file("plots/{name}") is not none }
+
+// Runs a command that should exit with 2, print no report and save nothing. Returns its message.
+fn refusal(arguments: Str) -> Text {
+  result = run_command(arguments)
+  expect result.exit_code == 2 and result.stdout == ""
+  expect not plot_names.any(name => is_saved(name)) and not sweep_names.any(name => is_saved(name))
+  result.stderr
+}
+
+fn expect_refusal(source: Str, message: Str, options: Str = "") {
+  with_mission(source, () => {
+    expect refusal("sat.json {options}") == "detumble: {message}\n"
+  })
+}
+
+const too_fast = "at 0 s, the satellite could turn over 180 deg in one step, so shorten step_s"
+
+// A separate model, which used rotation matrices, gave the same figures.
+test "it prints when the rates settle, and the switch one hold later" with scenarios {
+  expect printed_for(cubesat([long_steps])) == """
+    Rates settled at 3750 s (62.5 min, 0.66 orbits).
+    Switched to pointing at 4050 s.
+    At 7200 s the rate is 0.150 deg/s, and +z is 1.1 deg from the field.\n
+    """
+}
+
+test "a run that ends before the hold is over hasn't settled" with scenarios {
+  source = cubesat([(:spin_deg_s, "[0, 0, 0.1]"), dead_coils, (:duration_s, "299.9")])
+  expect printed_for(source) == """
+    Rates did not settle in 299.9 s.
+    At 299.9 s the rate is 0.100 deg/s.
+    The rate has been under the settle threshold since 0 s, and the hold would end at 300 s.\n
+    """
+}
+
+test "a satellite that's released quiet has settled at 0 s" with scenarios {
+  source = cubesat([(:spin_deg_s, "[0, 0, 0.1]"), dead_coils, (:duration_s, "300")])
+  expect printed_for(source)
+    .starts_with("Rates settled at 0 s (0.0 min, 0.00 orbits).\nSwitched to pointing at 300 s.\n")
+}
+
+test "a satellite that coasts at just the threshold hasn't settled" with scenarios {
+  (spin, rate) = each(("[1, 2, 2]", "3"), ("[2, 3, 6]", "7"))
+  expect printed_for(cubesat([
+    (:xx, "0.035"),
+    (:yy, "0.035"),
+    (:spin_deg_s, spin),
+    dead_coils,
+    (:settle_below_deg_s, rate),
+    (:resume_above_deg_s, "10"),
+    (:duration_s, "400"),
+  ])) == "Rates did not settle in 400 s.\nAt 400 s the rate is {rate}.000 deg/s.\n"
+}
+
+test "it says so if the rates don't stay settled" with scenarios {
+  printed =
+    printed_for(cubesat([long_steps, (:pointing_gain, "0.2"), (:resume_above_deg_s, "0.5")]))
+  lines = printed.lines()
+  expect lines[0].starts_with("Rates first settled at") and lines[0].ends_with("but rose again.")
+  expect lines[2].starts_with("Switched to damping at")
+}
+
+// Returns what it prints for a mission whose steps and switches the plain model confirms.
+fn askew_report(duration: F64) -> Text { printed_for(Entries { ..model.askew, duration }.file()) }
 
 test "a run that ends in damping gives its first settling, and no pointing angle" with scenarios {
   expect askew_report(60.0) == """
@@ -96,20 +120,8 @@ test "a run that settles again still gives its first settling, and every switch"
     """
 }
 
-// Returns what it prints for the example, after these changes.
-fn printed_for(changes: [Change], options: Str = "") -> Text {
-  var printed = ""
-  with_mission(changes, () => {
-    result = run_command("sat.json {options}")
-    expect result.exit_code == 0 and result.stderr == ""
-    printed = result.stdout
-  })
-
-  printed
-}
-
 test "a run that ends during a hold says when the hold would end" with scenarios {
-  expect printed_for([(:duration_s, "3950")]) == """
+  expect printed_for(cubesat([(:duration_s, "3950")])) == """
     Rates did not settle in 3950 s.
     At 3950 s the rate is 0.426 deg/s.
     The rate has been under the settle threshold since 3678.3 s, and the hold would end at 3978.3 s.\n
@@ -117,7 +129,7 @@ test "a run that ends during a hold says when the hold would end" with scenarios
 }
 
 test "a hold may start at the run's last moment" with scenarios {
-  expect printed_for([(:duration_s, "3678.3")]) == """
+  expect printed_for(cubesat([(:duration_s, "3678.3")])) == """
     Rates did not settle in 3678.3 s.
     At 3678.3 s the rate is 0.500 deg/s.
     The rate has been under the settle threshold since 3678.3 s, and the hold would end at 3978.3 s.\n
@@ -125,7 +137,7 @@ test "a hold may start at the run's last moment" with scenarios {
 }
 
 test "a run to the end of that hold switches then, and adds no line" with scenarios {
-  expect printed_for([(:duration_s, "3978.3")]) == """
+  expect printed_for(cubesat([(:duration_s, "3978.3")])) == """
     Rates settled at 3678.3 s (61.3 min, 0.65 orbits).
     Switched to pointing at 3978.3 s.
     At 3978.3 s the rate is 0.428 deg/s, and +z is 60.9 deg from the field.\n
@@ -133,12 +145,12 @@ test "a run to the end of that hold switches then, and adds no line" with scenar
 }
 
 test "a hold may start at 0 s, and its end is rounded up to a whole step" with scenarios {
-  expect printed_for([
+  expect printed_for(cubesat([
     (:spin_deg_s, "[0.1, 0, 0.2]"),
     (:duration_s, "100"),
     (:hold_s, "200"),
     (:step_s, "0.3"),
-  ]) == """
+  ])) == """
     Rates did not settle in 100.2 s.
     At 100.2 s the rate is 0.157 deg/s.
     The rate has been under the settle threshold since 0 s, and the hold would end at 200.1 s.\n
@@ -146,19 +158,19 @@ test "a hold may start at 0 s, and its end is rounded up to a whole step" with s
 }
 
 test "the longest hold's end is printed exactly" with scenarios {
-  expect printed_for([long_steps, (:duration_s, "3800"), (:hold_s, "1e12")])
+  expect printed_for(cubesat([long_steps, (:duration_s, "3800"), (:hold_s, "1e12")]))
     .ends_with("since 3750 s, and the hold would end at 1000000003750 s.\n")
 }
 
 // Returns the report of a mission in which pointing soon sends the controller back to damping.
 fn restless_report(duration: Str) -> Text {
-  printed_for([
+  printed_for(cubesat([
     long_steps,
     (:pointing_gain, "0.2"),
     (:hold_s, "120"),
     (:resume_above_deg_s, "0.7"),
     (:duration_s, duration),
-  ])
+  ]))
 }
 
 test "a hold is reported after the controller has gone back to damping too" with scenarios {
@@ -172,7 +184,7 @@ test "a hold is reported after the controller has gone back to damping too" with
 }
 
 test "it says when pointing lifted the rate to the threshold, and how high" with scenarios {
-  expect printed_for([(:pointing_gain, "0.5"), (:duration_s, "4100")]) == """
+  expect printed_for(cubesat([(:pointing_gain, "0.5"), (:duration_s, "4100")])) == """
     Rates settled at 3678.3 s (61.3 min, 0.65 orbits).
     Switched to pointing at 3978.3 s.
     At 4100 s the rate is 1.150 deg/s, and +z is 29.0 deg from the field.
@@ -181,7 +193,7 @@ test "it says when pointing lifted the rate to the threshold, and how high" with
 }
 
 test "it says so even if the rate has fallen back" with scenarios {
-  expect printed_for([(:pointing_gain, "0.05"), (:duration_s, "5400")]) == """
+  expect printed_for(cubesat([(:pointing_gain, "0.05"), (:duration_s, "5400")])) == """
     Rates settled at 3678.3 s (61.3 min, 0.65 orbits).
     Switched to pointing at 3978.3 s.
     At 5400 s the rate is 0.362 deg/s, and +z is 65.1 deg from the field.
@@ -200,33 +212,22 @@ test "an earlier spell of pointing doesn't count toward the rise or its peak" wi
     """
 }
 
-fn expect_refusal(changes: [Change], message: Str) {
-  with_mission(changes, () => {
-    expect run_command("sat.json")
-      == CommandResult { exit_code: 2, stderr: "detumble: {message}\n" }
-    expect read_file("plots/total_rate.svg") is none
-  })
-}
-
 test "a bad mission exits with 2" with scenarios {
   expect_refusal(
-    [(:inclination_deg, "-1")],
+    cubesat([(:inclination_deg, "-1")]),
     `sat.json: "orbit.inclination_deg": must be from 0 to 180`,
   )
 }
 
 test "reversed thresholds exit with 2" with scenarios {
   expect_refusal(
-    [(:resume_above_deg_s, "0.1")],
+    cubesat([(:resume_above_deg_s, "0.1")]),
     `sat.json: resume_above_deg_s must be at least settle_below_deg_s`,
   )
 }
 
 test "a step that's too long exits with 2" with scenarios {
-  expect_refusal(
-    [(:step_s, "30")],
-    "at 0 s, the satellite could turn over 180 deg in one step, so shorten step_s",
-  )
+  expect_refusal(cubesat([(:step_s, "30")]), too_fast)
 }
 
 // Makes the example a thin boom with one coil along it, in steps of 10 s.
@@ -248,12 +249,12 @@ const along_z = ["0.5", "0.5", "0.002"]
 const along_x = ["0.003", "0.6", "0.6"]
 
 test "a slow boom isn't refused as too fast" with scenarios {
-  expect printed_for(boom(along_z, "[2, 2, 0]", "[0, 0, 2]", "2000")) == """
+  expect printed_for(cubesat(boom(along_z, "[2, 2, 0]", "[0, 0, 2]", "2000"))) == """
     Rates settled at 1470 s (24.5 min, 0.26 orbits).
     Switched to pointing at 1770 s.
     At 2000 s the rate is 0.306 deg/s, and +z is 64.8 deg from the field.\n
     """
-  expect printed_for(boom(along_x, "[0, -3, 1]", "[2, 0, 0]", "3000")) == """
+  expect printed_for(cubesat(boom(along_x, "[0, -3, 1]", "[2, 0, 0]", "3000"))) == """
     Rates settled at 1280 s (21.3 min, 0.23 orbits).
     Switched to pointing at 1580 s.
     At 3000 s the rate is 0.200 deg/s, and +z is 29.5 deg from the field.\n
@@ -261,21 +262,15 @@ test "a slow boom isn't refused as too fast" with scenarios {
 }
 
 test "a boom that spins over half a turn in a step is stopped" with scenarios {
-  expect_refusal(
-    boom(along_z, "[0, 0, 19]", "[0, 0, 2]", "2000"),
-    "at 0 s, the satellite could turn over 180 deg in one step, so shorten step_s",
-  )
+  expect_refusal(cubesat(boom(along_z, "[0, 0, 19]", "[0, 0, 2]", "2000")), too_fast)
 }
 
 test "a command line with no mission exits with 2" with scenarios {
-  with_mission([], () => {
-    result = run_command("-o plots")
-    expect result.exit_code == 2 and result.stdout == "" and result.stderr.contains("MISSION")
-  })
+  with_mission(cubesat(), () => { expect refusal("-o plots").contains("MISSION") })
 }
 
 test "a missing file exits with 1" with scenarios {
-  with_mission([], () => {
+  with_mission(cubesat(), () => {
     expect run_command("other.json") == CommandResult {
       exit_code: 1,
       stderr: "detumble: \"other.json\": no such file or folder\n",
@@ -285,26 +280,22 @@ test "a missing file exits with 1" with scenarios {
 
 test "it saves three plots, which mark the switch" with scenarios {
   (arguments, folder) = each(("sat.json", "plots"), ("sat.json -o runs/first", "runs/first"))
-  with_mission([long_steps], () => {
+  with_mission(cubesat([long_steps]), () => {
     expect run_command(arguments).exit_code == 0
-    for name in ["body_rates", "total_rate", "coil_commands"] {
-      svg = read_file("{folder}/{name}.svg") else panic("{name}.svg is missing")
+    for name in plot_names {
+      svg = saved_text(name, folder)
       expect svg.count("class='mark'") == 1 and svg.contains(">pointing from 4050 s<")
     }
   })
-}
-
-fn saved(name: Str) -> Drawing {
-  drawing.read_plot(read_file("plots/{name}.svg") else panic("{name}.svg is missing"))
 }
 
 // Runs the command, and compares each saved curve and mark with every step of the same mission.
 fn expect_plots_show_run(source: Str, also: fn()) {
   Flight { outcome, samples, .. } = fly(source)
   series = samples.map(sample => (F64(sample.time.units) / 1e6, sample))
-  scenarios.run(main, autostart: false, files: [("sat.json", source)], () => {
+  with_mission(source, () => {
     expect run_command("sat.json").exit_code == 0
-    (rates, total, commands) = (saved("body_rates"), saved("total_rate"), saved("coil_commands"))
+    [rates, total, commands] = arrays.map(plot_names, name => saved_plot(name))
     total.expect_curve(
       "Total rate (deg/s)",
       series.map(((time, sample)) => (time, sample.rate.length().to_degrees())),
@@ -332,11 +323,11 @@ fn expect_plots_show_run(source: Str, also: fn()) {
 
 test "a long run's plots keep every peak, and draw the limits where they are" with scenarios {
   expect_plots_show_run(cubesat([long_steps]), () => {
-    saved("total_rate")
+    saved_plot("total_rate.svg")
       .expect_levels("Total rate (deg/s)", [("settle threshold", 0.5), ("resume threshold", 2.0)])
 
     for (name, limit) in [("x", 0.2), ("y", 0.2), ("z", 0.15)] {
-      saved("coil_commands")
+      saved_plot("coil_commands.svg")
         .expect_levels("{name} coil (A·m²)", [("−saturation", -limit), ("+saturation", limit)])
     }
   })
@@ -344,8 +335,8 @@ test "a long run's plots keep every peak, and draw the limits where they are" wi
 
 test "the plots of a run with many switches mark each at its time" with scenarios {
   expect_plots_show_run(model.askew.file(), () => {
-    expect saved("total_rate").marks.size == 7
-    expect read_file("plots/total_rate.svg")?.contains(">pointing from 42.5 s<") == true
+    expect saved_plot("total_rate.svg").marks.size == 7
+    expect saved_text("total_rate.svg").contains(">pointing from 42.5 s<")
   })
 }
 
@@ -353,75 +344,66 @@ test "the plot of coil commands shows the rounded ones" with scenarios {
   expect_plots_show_run(model.rounded.file(), () => {
     commands = model.rounded.rows().map(row => row.command.y)
     series = List.filled_by(commands.size, i => (F64(i) * model.rounded.step, commands[i]))
-    saved("coil_commands").expect_curve("y coil (A·m²)", series)
+    saved_plot("coil_commands.svg").expect_curve("y coil (A·m²)", series)
   })
 }
 
 test "a crowd of switches isn't painted over the rate that caused them" with scenarios {
   with_mission(
-    [long_steps, (:pointing_gain, "0.2"), (:hold_s, "10"), (:resume_above_deg_s, "0.5")],
+    cubesat([long_steps, (:pointing_gain, "0.2"), (:hold_s, "10"), (:resume_above_deg_s, "0.5")]),
     () => {
       expect run_command("sat.json").stdout.count("Switched") > 100
-      svg = read_file("plots/total_rate.svg") else panic("total_rate.svg is missing")
-      expect svg.cut_text("<polyline").1?.count("class='mark'") == 0
+      expect saved_text("total_rate.svg").cut_text("<polyline").1?.count("class='mark'") == 0
     },
   )
 }
 
 test "a run that doesn't settle is plotted too, with no mark" with scenarios {
-  with_mission([(:duration_s, "10")], () => {
+  with_mission(cubesat([(:duration_s, "10")]), () => {
     expect run_command("sat.json").exit_code == 0
-    expect read_file("plots/total_rate.svg")?.count("class='mark'") == 0
+    expect saved_text("total_rate.svg").count("class='mark'") == 0
   })
 }
 
 test "a new run replaces the last one's plots" with scenarios {
-  with_mission([(:duration_s, "10")], () => {
+  with_mission(cubesat([(:duration_s, "10")]), () => {
     expect run_command("sat.json").exit_code == 0
     write_file("sat.json", model.askew.file())
     expect run_command("sat.json").exit_code == 0
-    for name in ["body_rates", "total_rate", "coil_commands"] { expect saved(name).marks.size == 7 }
+    for name in plot_names { expect saved_plot(name).marks.size == 7 }
   })
 }
 
 test "if the plots can't be saved, it still prints the answer, and exits with 1" with scenarios {
-  with_mission([(:duration_s, "10")], () => {
+  with_mission(cubesat([(:duration_s, "10")]), () => {
     result = run_command("sat.json -o sat.json/plots")
     expect result.exit_code == 1 and result.stdout.starts_with("Rates did not settle in 10 s.")
   })
 }
 
 test "a replay runs one release, with the ordinary report and plots" with scenarios {
-  with_mission([long_steps, (:duration_s, "5400")], () => {
+  with_mission(cubesat([long_steps, (:duration_s, "5400")]), () => {
     expect run_command("sat.json --replay 17") == CommandResult {
       stdout: "Rates settled at 4353 s (72.5 min, 0.77 orbits).\n"
         + "Switched to pointing at 4653 s.\n"
         + "At 5400 s the rate is 0.210 deg/s, and +z is 46.6 deg from the field.\n",
     }
 
-    for name in ["body_rates", "total_rate", "coil_commands"] { saved(name).expect_marks([4653.0]) }
+    for name in plot_names { saved_plot(name).expect_marks([4653.0]) }
   })
 }
 
 // At the second spin, a release's figures are past what a mission file may hold.
 test "a replay that's too fast for the step is named" with scenarios {
-  with_mission([long_steps, (:spin_deg_s, each("[0, 0, 200]", "[1e12, 1e12, 1e12]"))], () => {
-    expect run_command("sat.json --replay 4") == CommandResult {
-      exit_code: 2,
-      stderr: "detumble: release 4: at 0 s, the satellite could turn over 180 deg in one step, "
-        + "so shorten step_s\n",
-    }
-
-    expect read_file("plots/total_rate.svg") is none
-  })
+  spin = each("[0, 0, 200]", "[1e12, 1e12, 1e12]")
+  expect_refusal(cubesat([long_steps, (:spin_deg_s, spin)]), "release 4: {too_fast}", "--replay 4")
 }
 
 test "a release's number is a whole number from 1 to 10000" with scenarios {
   option = each("--replay", "--releases")
-  with_mission([(:duration_s, "0.1")], () => {
+  with_mission(cubesat([(:duration_s, "0.1")]), () => {
     for number in ["0", "-1", "10001", "2.5", "1e2", "0x10", "1_0", "ten", ""] {
-      result = run_command("sat.json {option} {number}")
-      expect result.exit_code == 2 and result.stdout == "" and result.stderr.contains(option)
+      expect refusal("sat.json {option} {number}").contains(option)
     }
 
     for number in [1, 10_000] {
@@ -431,7 +413,7 @@ test "a release's number is a whole number from 1 to 10000" with scenarios {
 }
 
 test "many releases are summed up in two percentages and the worst" with scenarios {
-  expect printed_for([long_steps, (:duration_s, "5400")], "--releases 20") == """
+  expect printed_for(cubesat([long_steps, (:duration_s, "5400")]), "--releases 20") == """
     Releases settled: 20 of 20, from 10.050 deg/s.
     50% had settled by 2763 s (46.0 min, 0.49 orbits).
     95% had settled by 4298 s (71.6 min, 0.76 orbits).
@@ -441,15 +423,15 @@ test "many releases are summed up in two percentages and the worst" with scenari
 }
 
 test "unsettled releases count, and the mission's own angles don't" with scenarios {
-  changes: List<Change> = [
+  source = cubesat([
     long_steps,
     (:duration_s, "3600"),
     (:roll_pitch_yaw_deg, "[10, 20, 30]"),
     (:start_deg, "45"),
     (:pole_longitude_deg, "200"),
-  ]
+  ])
 
-  expect printed_for(changes, "--releases 21") == """
+  expect printed_for(source, "--releases 21") == """
     Releases settled: 14 of 21, from 10.050 deg/s.
     50% had settled by 2763 s (46.0 min, 0.49 orbits).
     Fewer than 95% settled in 3600 s.
@@ -469,7 +451,7 @@ const mixed_fortunes: [Change] = [
 ]
 
 test "it counts the releases that were cut off, and those that went back" with scenarios {
-  expect printed_for(mixed_fortunes, "--releases 7") == """
+  expect printed_for(cubesat(mixed_fortunes), "--releases 7") == """
     Releases settled: 4 of 7, from 10.050 deg/s.
     50% had settled by 2858 s (47.6 min, 0.50 orbits).
     Fewer than 95% settled in 3100 s.
@@ -480,15 +462,15 @@ test "it counts the releases that were cut off, and those that went back" with s
 }
 
 test "it counts the releases whose rate pointing lifted, and names the highest" with scenarios {
-  changes: List<Change> = [
+  source = cubesat([
     (:pointing_gain, "0.5"),
     (:spin_deg_s, "[2, 0, 0]"),
     (:hold_s, "100"),
     (:step_s, "0.5"),
     (:duration_s, "1000"),
-  ]
+  ])
 
-  expect printed_for(changes, "--releases 6") == """
+  expect printed_for(source, "--releases 6") == """
     Releases settled: 3 of 6, from 2.000 deg/s.
     50% had settled by 799.5 s (13.3 min, 0.14 orbits).
     Fewer than 95% settled in 1000 s.
@@ -498,13 +480,13 @@ test "it counts the releases whose rate pointing lifted, and names the highest" 
 }
 
 test "that count comes last, and may include releases that went back" with scenarios {
-  changes: List<Change> = [
+  source = cubesat([
     long_steps,
     (:pointing_gain, "0.3"),
     (:resume_above_deg_s, "1"),
     (:duration_s, "3400"),
-  ]
-  expect printed_for(changes, "--releases 10") == """
+  ])
+  expect printed_for(source, "--releases 10") == """
     Releases settled: 7 of 10, from 10.050 deg/s.
     50% had settled by 2760 s (46.0 min, 0.49 orbits).
     Fewer than 95% settled in 3400 s.
@@ -516,8 +498,8 @@ test "that count comes last, and may include releases that went back" with scena
 }
 
 test "if no release settles, it gives the duration in whole steps" with scenarios {
-  changes: List<Change> = [(:duration_s, "1000"), (:step_s, "0.3")]
-  expect printed_for(changes, "--releases 3") == """
+  source = cubesat([(:duration_s, "1000"), (:step_s, "0.3")])
+  expect printed_for(source, "--releases 3") == """
     Releases settled: 0 of 3, from 10.050 deg/s.
     Fewer than 50% settled in 1000.2 s.
     Fewer than 95% settled in 1000.2 s.
@@ -527,8 +509,8 @@ test "if no release settles, it gives the duration in whole steps" with scenario
 }
 
 test "if every release settles at 0 s, the first is the worst" with scenarios {
-  changes: List<Change> = [long_steps, (:spin_deg_s, "[0, 0, 0.1]"), (:duration_s, "300")]
-  expect printed_for(changes, "--releases 4") == """
+  source = cubesat([long_steps, (:spin_deg_s, "[0, 0, 0.1]"), (:duration_s, "300")])
+  expect printed_for(source, "--releases 4") == """
     Releases settled: 4 of 4, from 0.100 deg/s.
     50% had settled by 0 s (0.0 min, 0.00 orbits).
     95% had settled by 0 s (0.0 min, 0.00 orbits).
@@ -538,47 +520,39 @@ test "if every release settles at 0 s, the first is the worst" with scenarios {
 
 test "releases that are too fast for the step exit with 2, and name the first" with scenarios {
   spin = each("[0, 0, 200]", "[1e12, 1e12, 1e12]")
-  with_mission([long_steps, (:spin_deg_s, spin), (:duration_s, "100")], () => {
-    expect run_command("sat.json --releases 5") == CommandResult {
-      exit_code: 2,
-      stderr: "detumble: release 1: at 0 s, the satellite could turn over 180 deg in one step, "
-        + "so shorten step_s\n",
-    }
-  })
+  source = cubesat([long_steps, (:spin_deg_s, spin), (:duration_s, "100")])
+  expect_refusal(source, "release 1: {too_fast}", "--releases 5")
 }
 
 // At these spins, only a release whose wobble speeds it up is too fast. At 163 deg/s, release 5
 // stops sooner than release 1 does.
 test "the lowest release that's too fast is named, as its replay names it" with scenarios {
   (spin, lowest) = each((160, 5), (163, 1))
-  with_mission([long_steps, (:spin_deg_s, "[0, 0, {spin}]"), (:duration_s, "10")], () => {
+  with_mission(cubesat([long_steps, (:spin_deg_s, "[0, 0, {spin}]"), (:duration_s, "10")]), () => {
     for number in 1..lowest {
       expect run_command("sat.json --replay {number} -o replays").exit_code == 0
     }
 
-    result = run_command("sat.json --releases 20")
-    expect result.exit_code == 2 and result.stderr.contains("release {lowest}:")
-    expect result == run_command("sat.json --replay {lowest}")
-    expect read_file("plots/releases.csv") is none and read_file("plots/settled.svg") is none
+    message = refusal("sat.json --releases 20")
+    expect message.contains("release {lowest}:")
+    expect message == refusal("sat.json --replay {lowest}")
   })
 }
 
 test "--releases and --replay together are a bad command line" with scenarios {
-  with_mission([long_steps, (:duration_s, "5400")], () => {
-    result = run_command("sat.json --releases 20 --replay 17")
-    expect result.exit_code == 2 and result.stdout == ""
-    expect result.stderr.contains("--releases and --replay can't be used together")
+  with_mission(cubesat([long_steps, (:duration_s, "5400")]), () => {
+    expect refusal("sat.json --releases 20 --replay 17")
+      .contains("--releases and --replay can't be used together")
   })
 }
 
 // Returns the cells of each row of releases.csv, below its header.
 fn saved_rows(folder: Str = "plots") -> List<List<Text>> {
-  text = read_file("{folder}/releases.csv") else panic("releases.csv is missing")
-  text.lines()[1..].map(row => row.split(',').map(cell => Text(cell)))
+  saved_text("releases.csv", folder).lines()[1..].map(row => row.split(',').map(cell => Text(cell)))
 }
 
 test "a replay, and the mission with a row pasted in, give that row's results" with scenarios {
-  with_mission(mixed_fortunes, () => {
+  with_mission(cubesat(mixed_fortunes), () => {
     expect run_command("sat.json --releases 7 -o runs/first").exit_code == 0
     rows = saved_rows("runs/first")
     expect rows.map(row => row[0]).join(" ") == "1 2 3 4 5 6 7"
@@ -598,26 +572,24 @@ test "a replay, and the mission with a row pasted in, give that row's results" w
 }
 
 test "if the releases can't be saved, it still prints the answer, and exits with 1" with scenarios {
-  with_mission([(:duration_s, "10")], () => {
+  with_mission(cubesat([(:duration_s, "10")]), () => {
     result = run_command("sat.json --releases 2 -o sat.json/plots")
     expect result.exit_code == 1 and result.stdout.starts_with("Releases settled: 0 of 2")
   })
 }
 
 test "settled.svg shows the table's times and marks the printed ones" with scenarios {
-  with_mission([long_steps, (:duration_s, "4620")], () => {
+  with_mission(cubesat([long_steps, (:duration_s, "4620")]), () => {
     printed = run_command("sat.json --releases 20").stdout
     expect printed.starts_with("Releases settled: 19 of 20")
     expect printed.contains("50% had settled by 2763 s") and printed.contains("by 4298 s")
 
     times = saved_rows().map(row => row[9].to_float())
-    saved("settled").expect_stairs("Releases settled (%)", times, 4620.0)
-    saved("settled").expect_marks([2763.0, 4298.0])
-    svg = read_file("plots/settled.svg") else panic("settled.svg is missing")
+    saved_plot("settled.svg").expect_stairs("Releases settled (%)", times, 4620.0)
+    saved_plot("settled.svg").expect_marks([2763.0, 4298.0])
+    svg = saved_text("settled.svg")
     expect svg.contains(">50% by 2763 s<") and svg.contains(">95% by 4298 s<")
-    for name in ["body_rates", "total_rate", "coil_commands"] {
-      expect read_file("plots/{name}.svg") is none
-    }
+    for name in plot_names { expect not is_saved(name) }
   })
 }
 
@@ -626,14 +598,14 @@ const three_levels: Change = (:coil_resolution_a_m2, "[0.2, 0.2, 0.15]")
 const fine_levels: Change = (:coil_resolution_a_m2, "[0.01, 0.01, 0.01]")
 
 test "a fine driver settles, and its commands are rounded while pointing too" with scenarios {
-  changes: List<Change> = [
+  source = cubesat([
     fine_levels,
     long_steps,
     (:spin_deg_s, "[0.5, -0.5, 2]"),
     (:hold_s, "60"),
     (:duration_s, "800"),
-  ]
-  expect printed_for(changes) == """
+  ])
+  expect printed_for(source) == """
     Rates settled at 258 s (4.3 min, 0.05 orbits).
     Switched to pointing at 318 s.
     At 800 s the rate is 0.335 deg/s, and +z is 76.8 deg from the field.\n
@@ -641,30 +613,30 @@ test "a fine driver settles, and its commands are rounded while pointing too" wi
 }
 
 test "with just forward, off and reverse, the example doesn't settle" with scenarios {
-  expect printed_for([three_levels])
+  expect printed_for(cubesat([three_levels]))
     == "Rates did not settle in 7200 s.\nAt 7200 s the rate is 0.799 deg/s.\n"
-  expect printed_for([three_levels, long_steps, (:duration_s, "3000")])
+  expect printed_for(cubesat([three_levels, long_steps, (:duration_s, "3000")]))
     == "Rates did not settle in 3000 s.\nAt 3000 s the rate is 1.388 deg/s.\n"
 }
 
 test "one coil may be left unrounded" with scenarios {
-  expect printed_for([
+  expect printed_for(cubesat([
     (:coil_resolution_a_m2, "[0, 0.1, 0.075]"),
     (:spin_deg_s, "[1, -2, 1.5]"),
     (:step_s, "0.5"),
     (:duration_s, "600"),
-  ]) == "Rates did not settle in 600 s.\nAt 600 s the rate is 0.922 deg/s.\n"
+  ])) == "Rates did not settle in 600 s.\nAt 600 s the rate is 0.922 deg/s.\n"
 }
 
 test "a pointing gain under half the resolution may do nothing" with scenarios {
-  expect printed_for([
+  expect printed_for(cubesat([
     (:coil_resolution_a_m2, "[0.05, 0.05, 0.075]"),
     (:spin_deg_s, "[0, 0, 0]"),
     (:roll_pitch_yaw_deg, "[70, 20, 0]"),
     long_steps,
     (:hold_s, "10"),
     (:duration_s, "300"),
-  ]) == """
+  ])) == """
     Rates settled at 0 s (0.0 min, 0.00 orbits).
     Switched to pointing at 10 s.
     At 300 s the rate is 0.000 deg/s, and +z is 91.2 deg from the field.\n
@@ -672,30 +644,28 @@ test "a pointing gain under half the resolution may do nothing" with scenarios {
 }
 
 test "many releases and a replay use the rounded commands" with scenarios {
-  changes: List<Change> = [
+  source = cubesat([
     (:coil_resolution_a_m2, "[0.025, 0.025, 0.075]"),
     (:spin_deg_s, "[2, 0, 0]"),
     long_steps,
     (:hold_s, "60"),
     (:duration_s, "1500"),
-  ]
+  ])
 
-  expect printed_for(changes, "--releases 5") == """
+  expect printed_for(source, "--releases 5") == """
     Releases settled: 4 of 5, from 2.000 deg/s.
     50% had settled by 897 s (14.9 min, 0.16 orbits).
     Fewer than 95% settled in 1500 s.
     The worst was release 3, which did not settle, and ended at 0.718 deg/s.\n
     """
-  expect printed_for(changes, "--replay 3")
+  expect printed_for(source, "--replay 3")
     == "Rates did not settle in 1500 s.\nAt 1500 s the rate is 0.718 deg/s.\n"
 }
 
 test "a bad resolution exits with 2, and names the entry" with scenarios {
   figures = each("[0.01, -0.01, 0.01]", "[0.01, 0.01]")
-  with_mission([(:coil_resolution_a_m2, figures)], () => {
-    result = run_command("sat.json")
-    expect result.exit_code == 2 and result.stdout == ""
-    expect result.stderr.contains("coil_resolution_a_m2")
+  with_mission(cubesat([(:coil_resolution_a_m2, figures)]), () => {
+    expect refusal("sat.json").contains("coil_resolution_a_m2")
   })
 }
 
@@ -706,43 +676,29 @@ test "a working coil that could never turn on is refused, in every kind of run" 
     ("[0.2, 0.2, 0.15]", "[0.2, 0.2, 0.1501]", "z"),
   )
 
-  with_mission([(:coil_saturation_a_m2, saturations), (:coil_resolution_a_m2, resolutions)], () => {
-    expect run_command("sat.json {options}") == CommandResult {
-      exit_code: 2,
-      stderr: "detumble: sat.json: the {coil} coil could never turn on: "
-        + "its coil_resolution_a_m2 is over its saturation\n",
-    }
-
-    for name in [
-      "body_rates.svg", "total_rate.svg", "coil_commands.svg", "settled.svg", "releases.csv",
-    ] {
-      expect read_file("plots/{name}") is none
-    }
-  })
+  expect_refusal(
+    cubesat([(:coil_saturation_a_m2, saturations), (:coil_resolution_a_m2, resolutions)]),
+    "sat.json: the {coil} coil could never turn on: its coil_resolution_a_m2 is over its saturation",
+    options,
+  )
 }
 
 test "a dead coil may have a resolution, and a live one needn't divide evenly" with scenarios {
-  expect printed_for([
+  expect printed_for(cubesat([
     (:coil_saturation_a_m2, "[0.2, 0, 0.15]"),
     (:coil_resolution_a_m2, "[0.0667, 0.2, 0.15]"),
     (:spin_deg_s, "[2, -1, 2]"),
     long_steps,
     (:duration_s, "1000"),
-  ]) == "Rates did not settle in 1000 s.\nAt 1000 s the rate is 1.395 deg/s.\n"
+  ])) == "Rates did not settle in 1000 s.\nAt 1000 s the rate is 1.395 deg/s.\n"
 }
 
 test "three zeros print and save the same as no resolutions" with scenarios {
-  (options, names) = each(
-    ("", "body_rates.svg total_rate.svg coil_commands.svg"),
-    ("--releases 2", "releases.csv settled.svg"),
-  )
-
-  with_mission(mixed_fortunes, () => {
+  (options, names) = each(("", plot_names[..]), ("--releases 2", sweep_names[..]))
+  with_mission(cubesat(mixed_fortunes), () => {
     zeros = cubesat(mixed_fortunes + [(:coil_resolution_a_m2, "[0, 0, 0]")])
     write_file("zeros.json", zeros)
     expect run_command("zeros.json -o zeros {options}") == run_command("sat.json {options}")
-    for name in names.words() {
-      expect read_file("zeros/{name}") is some(text) and read_file("plots/{name}") == text
-    }
+    for name in names { expect saved_text(name, "zeros") == saved_text(name) }
   })
 }
