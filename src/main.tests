@@ -1,19 +1,18 @@
-import arrays
 import server/scenarios { CommandResult, read_file, run_command, write_file }
 import ./drawing { Drawing }
 import ./model { Entries }
-import ./samples { Change, Flight, cubesat, dead_coils, fly, long_steps, pasted }
+import ./samples { Change, cubesat, dead_coils, long_steps, pasted }
 
-const plot_names = ["body_rates.svg", "total_rate.svg", "coil_commands.svg"]
-const sweep_names = ["releases.csv", "settled.svg"]
+pub const plot_names = ["body_rates.svg", "total_rate.svg", "coil_commands.svg"]
+pub const sweep_names = ["releases.csv", "settled.svg"]
 
 // Plays a scene on a simulated machine that has this mission in sat.json.
-fn with_mission(source: Str, scene: fn()) {
+pub fn with_mission(source: Str, scene: fn()) {
   scenarios.run(main, autostart: false, files: [("sat.json", source)], scene)
 }
 
 // Runs a mission that should succeed, and returns its report.
-fn printed_for(source: Str, options: Str = "") -> Text {
+pub fn printed_for(source: Str, options: Str = "") -> Text {
   var printed = ""
   with_mission(source, () => {
     result = run_command("sat.json {options}")
@@ -24,29 +23,13 @@ fn printed_for(source: Str, options: Str = "") -> Text {
   printed
 }
 
-fn saved_text(name: Str, folder: Str = "plots") -> Text {
+pub fn saved_text(name: Str, folder: Str = "plots") -> Text {
   read_file("{folder}/{name}") else panic("{name} is missing")
 }
 
-fn saved_plot(name: Str) -> Drawing { drawing.read_plot(saved_text(name)) }
+pub fn saved_plot(name: Str) -> Drawing { drawing.read_plot(saved_text(name)) }
 
-fn is_saved(name: Str) -> Bool { read_file("plots/{name}") is not none }
-
-// Runs a command that should exit with 2, print no report and save nothing. Returns its message.
-fn refusal(arguments: Str) -> Text {
-  result = run_command(arguments)
-  expect result.exit_code == 2 and result.stdout == ""
-  expect not plot_names.any(name => is_saved(name)) and not sweep_names.any(name => is_saved(name))
-  result.stderr
-}
-
-fn expect_refusal(source: Str, message: Str, options: Str = "") {
-  with_mission(source, () => {
-    expect refusal("sat.json {options}") == "detumble: {message}\n"
-  })
-}
-
-const too_fast = "at 0 s, the satellite could turn over 180 deg in one step, so shorten step_s"
+pub fn is_saved(name: Str) -> Bool { read_file("plots/{name}") is not none }
 
 // A separate model, which used rotation matrices, gave the same figures.
 test "it prints when the rates settle, and the switch one hold later" with scenarios {
@@ -212,175 +195,6 @@ test "an earlier spell of pointing doesn't count toward the rise or its peak" wi
     """
 }
 
-test "a bad mission exits with 2" with scenarios {
-  expect_refusal(
-    cubesat([(:inclination_deg, "-1")]),
-    `sat.json: "orbit.inclination_deg": must be from 0 to 180`,
-  )
-}
-
-test "reversed thresholds exit with 2" with scenarios {
-  expect_refusal(
-    cubesat([(:resume_above_deg_s, "0.1")]),
-    `sat.json: resume_above_deg_s must be at least settle_below_deg_s`,
-  )
-}
-
-test "a step that's too long exits with 2" with scenarios {
-  expect_refusal(cubesat([(:step_s, "30")]), too_fast)
-}
-
-// Makes the example a thin boom with one coil along it, in steps of 10 s.
-fn boom(moments: [Str; 3], spin: Str, saturations: Str, duration: Str) -> List<Change> {
-  [
-    (:xx, moments[0]),
-    (:yy, moments[1]),
-    (:zz, moments[2]),
-    (:damping_gain, "2"),
-    (:pointing_gain, "0"),
-    (:spin_deg_s, spin),
-    (:coil_saturation_a_m2, saturations),
-    (:step_s, "10"),
-    (:duration_s, duration),
-  ]
-}
-
-const along_z = ["0.5", "0.5", "0.002"]
-const along_x = ["0.003", "0.6", "0.6"]
-
-test "a slow boom isn't refused as too fast" with scenarios {
-  expect printed_for(cubesat(boom(along_z, "[2, 2, 0]", "[0, 0, 2]", "2000"))) == """
-    Rates settled at 1470 s (24.5 min, 0.26 orbits).
-    Switched to pointing at 1770 s.
-    At 2000 s the rate is 0.306 deg/s, and +z is 64.8 deg from the field.\n
-    """
-  expect printed_for(cubesat(boom(along_x, "[0, -3, 1]", "[2, 0, 0]", "3000"))) == """
-    Rates settled at 1280 s (21.3 min, 0.23 orbits).
-    Switched to pointing at 1580 s.
-    At 3000 s the rate is 0.200 deg/s, and +z is 29.5 deg from the field.\n
-    """
-}
-
-test "a boom that spins over half a turn in a step is stopped" with scenarios {
-  expect_refusal(cubesat(boom(along_z, "[0, 0, 19]", "[0, 0, 2]", "2000")), too_fast)
-}
-
-test "a command line with no mission exits with 2" with scenarios {
-  with_mission(cubesat(), () => { expect refusal("-o plots").contains("MISSION") })
-}
-
-test "a missing file exits with 1" with scenarios {
-  with_mission(cubesat(), () => {
-    expect run_command("other.json") == CommandResult {
-      exit_code: 1,
-      stderr: "detumble: \"other.json\": no such file or folder\n",
-    }
-  })
-}
-
-test "it saves three plots, which mark the switch" with scenarios {
-  (arguments, folder) = each(("sat.json", "plots"), ("sat.json -o runs/first", "runs/first"))
-  with_mission(cubesat([long_steps]), () => {
-    expect run_command(arguments).exit_code == 0
-    for name in plot_names {
-      svg = saved_text(name, folder)
-      expect svg.count("class='mark'") == 1 and svg.contains(">pointing from 4050 s<")
-    }
-  })
-}
-
-// Runs the command, and compares each saved curve and mark with every step of the same mission.
-fn expect_plots_show_run(source: Str, also: fn()) {
-  Flight { outcome, samples, .. } = fly(source)
-  series = samples.map(sample => (F64(sample.time.units) / 1e6, sample))
-  with_mission(source, () => {
-    expect run_command("sat.json").exit_code == 0
-    [rates, total, commands] = arrays.map(plot_names, name => saved_plot(name))
-    total.expect_curve(
-      "Total rate (deg/s)",
-      series.map(((time, sample)) => (time, sample.rate.length().to_degrees())),
-    )
-
-    for (i, name) in [(0, "x"), (1, "y"), (2, "z")] {
-      rates.expect_curve(
-        "{name} rate (deg/s)",
-        series.map(((time, sample)) => (time, sample.rate.component(i).to_degrees())),
-      )
-
-      commands.expect_curve(
-        "{name} coil (A·m²)",
-        series.map(((time, sample)) => (time, sample.command.component(i))),
-      )
-    }
-
-    for plot in [rates, total, commands] {
-      plot.expect_marks(outcome.changes.map(change => F64(change.time.units) / 1e6))
-    }
-
-    also()
-  })
-}
-
-test "a long run's plots keep every peak, and draw the limits where they are" with scenarios {
-  expect_plots_show_run(cubesat([long_steps]), () => {
-    saved_plot("total_rate.svg")
-      .expect_levels("Total rate (deg/s)", [("settle threshold", 0.5), ("resume threshold", 2.0)])
-
-    for (name, limit) in [("x", 0.2), ("y", 0.2), ("z", 0.15)] {
-      saved_plot("coil_commands.svg")
-        .expect_levels("{name} coil (A·m²)", [("−saturation", -limit), ("+saturation", limit)])
-    }
-  })
-}
-
-test "the plots of a run with many switches mark each at its time" with scenarios {
-  expect_plots_show_run(model.askew.file(), () => {
-    expect saved_plot("total_rate.svg").marks.size == 7
-    expect saved_text("total_rate.svg").contains(">pointing from 42.5 s<")
-  })
-}
-
-test "the plot of coil commands shows the rounded ones" with scenarios {
-  expect_plots_show_run(model.rounded.file(), () => {
-    commands = model.rounded.rows().map(row => row.command.y)
-    series = List.filled_by(commands.size, i => (F64(i) * model.rounded.step, commands[i]))
-    saved_plot("coil_commands.svg").expect_curve("y coil (A·m²)", series)
-  })
-}
-
-test "a crowd of switches isn't painted over the rate that caused them" with scenarios {
-  with_mission(
-    cubesat([long_steps, (:pointing_gain, "0.2"), (:hold_s, "10"), (:resume_above_deg_s, "0.5")]),
-    () => {
-      expect run_command("sat.json").stdout.count("Switched") > 100
-      expect saved_text("total_rate.svg").cut_text("<polyline").1?.count("class='mark'") == 0
-    },
-  )
-}
-
-test "a run that doesn't settle is plotted too, with no mark" with scenarios {
-  with_mission(cubesat([(:duration_s, "10")]), () => {
-    expect run_command("sat.json").exit_code == 0
-    expect saved_text("total_rate.svg").count("class='mark'") == 0
-  })
-}
-
-test "a new run replaces the last one's plots" with scenarios {
-  with_mission(cubesat([(:duration_s, "10")]), () => {
-    expect run_command("sat.json").exit_code == 0
-    write_file("sat.json", model.askew.file())
-    expect run_command("sat.json").exit_code == 0
-    for name in plot_names { expect saved_plot(name).marks.size == 7 }
-  })
-}
-
-test "if the plots can't be saved, it still prints the answer, and exits with 1" with scenarios {
-  with_mission(cubesat([(:duration_s, "10")]), () => {
-    result = run_command("sat.json -o sat.json/plots")
-    expect result.exit_code == 1 and result.stdout.starts_with("Rates did not settle in 10 s.")
-  })
-}
-
 test "a replay runs one release, with the ordinary report and plots" with scenarios {
   with_mission(cubesat([long_steps, (:duration_s, "5400")]), () => {
     expect run_command("sat.json --replay 17") == CommandResult {
@@ -390,25 +204,6 @@ test "a replay runs one release, with the ordinary report and plots" with scenar
     }
 
     for name in plot_names { saved_plot(name).expect_marks([4653.0]) }
-  })
-}
-
-// At the second spin, a release's figures are past what a mission file may hold.
-test "a replay that's too fast for the step is named" with scenarios {
-  spin = each("[0, 0, 200]", "[1e12, 1e12, 1e12]")
-  expect_refusal(cubesat([long_steps, (:spin_deg_s, spin)]), "release 4: {too_fast}", "--replay 4")
-}
-
-test "a release's number is a whole number from 1 to 10000" with scenarios {
-  option = each("--replay", "--releases")
-  with_mission(cubesat([(:duration_s, "0.1")]), () => {
-    for number in ["0", "-1", "10001", "2.5", "1e2", "0x10", "1_0", "ten", ""] {
-      expect refusal("sat.json {option} {number}").contains(option)
-    }
-
-    for number in [1, 10_000] {
-      expect run_command("sat.json {option} {number}").exit_code == 0
-    }
   })
 }
 
@@ -442,7 +237,7 @@ test "unsettled releases count, and the mission's own angles don't" with scenari
 }
 
 // Of its first seven releases, three don't settle, and four settle and go back to damping.
-const mixed_fortunes: [Change] = [
+pub const mixed_fortunes: [Change] = [
   (:step_s, "2"),
   (:pointing_gain, "0.2"),
   (:hold_s, "120"),
@@ -518,34 +313,6 @@ test "if every release settles at 0 s, the first is the worst" with scenarios {
     """
 }
 
-test "releases that are too fast for the step exit with 2, and name the first" with scenarios {
-  spin = each("[0, 0, 200]", "[1e12, 1e12, 1e12]")
-  source = cubesat([long_steps, (:spin_deg_s, spin), (:duration_s, "100")])
-  expect_refusal(source, "release 1: {too_fast}", "--releases 5")
-}
-
-// At these spins, only a release whose wobble speeds it up is too fast. At 163 deg/s, release 5
-// stops sooner than release 1 does.
-test "the lowest release that's too fast is named, as its replay names it" with scenarios {
-  (spin, lowest) = each((160, 5), (163, 1))
-  with_mission(cubesat([long_steps, (:spin_deg_s, "[0, 0, {spin}]"), (:duration_s, "10")]), () => {
-    for number in 1..lowest {
-      expect run_command("sat.json --replay {number} -o replays").exit_code == 0
-    }
-
-    message = refusal("sat.json --releases 20")
-    expect message.contains("release {lowest}:")
-    expect message == refusal("sat.json --replay {lowest}")
-  })
-}
-
-test "--releases and --replay together are a bad command line" with scenarios {
-  with_mission(cubesat([long_steps, (:duration_s, "5400")]), () => {
-    expect refusal("sat.json --releases 20 --replay 17")
-      .contains("--releases and --replay can't be used together")
-  })
-}
-
 // Returns the cells of each row of releases.csv, below its header.
 fn saved_rows(folder: Str = "plots") -> List<List<Text>> {
   saved_text("releases.csv", folder).lines()[1..].map(row => row.split(',').map(cell => Text(cell)))
@@ -568,13 +335,6 @@ test "a replay, and the mission with a row pasted in, give that row's results" w
       write_file("pasted.json", pasted(cubesat(mixed_fortunes), row.join(",")))
       expect run_command("pasted.json").stdout == replay
     }
-  })
-}
-
-test "if the releases can't be saved, it still prints the answer, and exits with 1" with scenarios {
-  with_mission(cubesat([(:duration_s, "10")]), () => {
-    result = run_command("sat.json --releases 2 -o sat.json/plots")
-    expect result.exit_code == 1 and result.stdout.starts_with("Releases settled: 0 of 2")
   })
 }
 
@@ -660,27 +420,6 @@ test "many releases and a replay use the rounded commands" with scenarios {
     """
   expect printed_for(source, "--replay 3")
     == "Rates did not settle in 1500 s.\nAt 1500 s the rate is 0.718 deg/s.\n"
-}
-
-test "a bad resolution exits with 2, and names the entry" with scenarios {
-  figures = each("[0.01, -0.01, 0.01]", "[0.01, 0.01]")
-  with_mission(cubesat([(:coil_resolution_a_m2, figures)]), () => {
-    expect refusal("sat.json").contains("coil_resolution_a_m2")
-  })
-}
-
-test "a working coil that could never turn on is refused, in every kind of run" with scenarios {
-  options = each("", "--releases 3", "--replay 2")
-  (saturations, resolutions, coil) = each(
-    ("[0.19, 0.19, 0.14]", "[0.2, 0.2, 0.15]", "x"),
-    ("[0.2, 0.2, 0.15]", "[0.2, 0.2, 0.1501]", "z"),
-  )
-
-  expect_refusal(
-    cubesat([(:coil_saturation_a_m2, saturations), (:coil_resolution_a_m2, resolutions)]),
-    "sat.json: the {coil} coil could never turn on: its coil_resolution_a_m2 is over its saturation",
-    options,
-  )
 }
 
 test "a dead coil may have a resolution, and a live one needn't divide evenly" with scenarios {
