@@ -15,6 +15,8 @@ pub table Entry        | inside: Str {
   yy                   | "satellite inertia_kg_m2"
   zz                   | "satellite inertia_kg_m2"
   xy                   | "satellite inertia_kg_m2"
+  xz                   | "satellite inertia_kg_m2"
+  yz                   | "satellite inertia_kg_m2"
   spin_deg_s           | "satellite"
   roll_pitch_yaw_deg   | "satellite"
   coil_saturation_a_m2 | "satellite"

@@ -52,6 +52,14 @@ test "a bad mission exits with 2" with scenarios {
   )
 }
 
+test "a flat plate with too few figures exits with 2" with scenarios {
+  expect_refusal(
+    cubesat([(:xx, "0.0033"), (:yy, "0.0033"), (:zz, "0.0067")]),
+    "sat.json: no real body has this inertia: each principal moment must be above 0, "
+      + "and no more than the other two together",
+  )
+}
+
 test "reversed thresholds exit with 2" with scenarios {
   expect_refusal(
     cubesat([(:resume_above_deg_s, "0.1")]),
@@ -77,6 +85,18 @@ test "a working coil that could never turn on is refused, in every kind of run" 
     cubesat([(:coil_saturation_a_m2, saturations), (:coil_resolution_a_m2, resolutions)]),
     "sat.json: the {coil} coil could never turn on: its coil_resolution_a_m2 is over its saturation",
     options,
+  )
+}
+
+test "the first working coil that can't turn on is named, before reversed thresholds"
+    with scenarios {
+  expect_refusal(
+    cubesat([
+      (:coil_saturation_a_m2, "[0, 0.2, 0.15]"),
+      (:coil_resolution_a_m2, "[0.5, 0.25, 0.2]"),
+      (:resume_above_deg_s, "0.4"),
+    ]),
+    "sat.json: the y coil could never turn on: its coil_resolution_a_m2 is over its saturation",
   )
 }
 
@@ -129,6 +149,11 @@ test "a replay that's too fast for the step is named" with scenarios {
   expect_refusal(cubesat([long_steps, (:spin_deg_s, spin)]), "release 4: {too_fast}", "--replay 4")
 }
 
+test "a replay whose spin is too fast only in steps of 2 s is named" with scenarios {
+  source = cubesat([(:spin_deg_s, "[0, 100, 0]"), (:step_s, "2")])
+  expect_refusal(source, "release 9: {too_fast}", "--replay 9")
+}
+
 test "releases that are too fast for the step exit with 2, and name the first" with scenarios {
   spin = each("[0, 0, 200]", "[1e12, 1e12, 1e12]")
   source = cubesat([long_steps, (:spin_deg_s, spin), (:duration_s, "100")])
@@ -162,9 +187,12 @@ test "a missing file exits with 1" with scenarios {
 }
 
 test "if the plots can't be saved, it still prints the answer, and exits with 1" with scenarios {
-  with_mission(cubesat([(:duration_s, "10")]), () => {
-    result = run_command("sat.json -o sat.json/plots")
-    expect result.exit_code == 1 and result.stdout.starts_with("Rates did not settle in 10 s.")
+  with_mission(cubesat([(:duration_s, "600")]), () => {
+    expect run_command("sat.json -o sat.json/plots") == CommandResult {
+      exit_code: 1,
+      stdout: "Rates did not settle in 600 s.\nAt 600 s the rate is 4.421 deg/s.\n",
+      stderr: "detumble: \"sat.json/plots\": it isn't a folder\n",
+    }
   })
 }
 

@@ -138,6 +138,16 @@ test "a replay runs one release, with the ordinary report and plots" with scenar
   })
 }
 
+test "the last release can be replayed" with scenarios {
+  source =
+    cubesat([long_steps, (:spin_deg_s, "[0, 2, 0]"), (:hold_s, "100"), (:duration_s, "2400")])
+  expect printed_for(source, "--replay 10000") == """
+    Rates settled at 607 s (10.1 min, 0.11 orbits).
+    Switched to pointing at 707 s.
+    At 2400 s the rate is 0.295 deg/s, and +z is 15.7 deg from the field.\n
+    """
+}
+
 test "a replay, and the mission with a row pasted in, give that row's results" with scenarios {
   with_mission(cubesat(mixed_fortunes), () => {
     expect run_command("sat.json --releases 7 -o runs/first").exit_code == 0

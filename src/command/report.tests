@@ -29,6 +29,14 @@ test "it prints when the rates settle, and the switch one hold later" with scena
     """
 }
 
+test "the example prints the report that README.md shows" with scenarios {
+  expect printed_for(cubesat(), "-o runs/first") == """
+    Rates settled at 3678.3 s (61.3 min, 0.65 orbits).
+    Switched to pointing at 3978.3 s.
+    At 7200 s the rate is 0.126 deg/s, and +z is 1.9 deg from the field.\n
+    """
+}
+
 test "a satellite that's released quiet has settled at 0 s" with scenarios {
   source = cubesat([(:spin_deg_s, "[0, 0, 0.1]"), dead_coils, (:duration_s, "300")])
   expect printed_for(source)
@@ -46,6 +54,20 @@ test "a satellite that coasts at just the threshold hasn't settled" with scenari
     (:resume_above_deg_s, "10"),
     (:duration_s, "400"),
   ])) == "Rates did not settle in 400 s.\nAt 400 s the rate is {rate}.000 deg/s.\n"
+}
+
+test "a thin satellite that wobbles at just the threshold hasn't settled" with scenarios {
+  expect printed_for(cubesat([
+    (:xx, "0.02"),
+    (:yy, "0.02"),
+    (:zz, "0.005"),
+    (:spin_deg_s, "[1, 4, 8]"),
+    dead_coils,
+    (:settle_below_deg_s, "9"),
+    (:hold_s, "10"),
+    (:resume_above_deg_s, "9"),
+    (:duration_s, "600"),
+  ])) == "Rates did not settle in 600 s.\nAt 600 s the rate is 9.000 deg/s.\n"
 }
 
 test "it says so if the rates don't stay settled" with scenarios {
@@ -140,6 +162,34 @@ test "a hold is reported after the controller has gone back to damping too" with
     Switched to damping at 3928 s.
     At 4400 s the rate is 0.483 deg/s.
     The rate has been under the settle threshold since 4330 s, and the hold would end at 4450 s.\n
+    """
+}
+
+test "a run that ends over the threshold, after going back to damping, adds no line"
+    with scenarios {
+  expect printed_for(cubesat([
+    (:xx, "0.03"),
+    (:yy, "0.026"),
+    (:zz, "0.012"),
+    (:xy, "0.001"),
+    (:xz, "-0.0015"),
+    (:yz, "0.002"),
+    (:spin_deg_s, "[1.5, -1, 2]"),
+    (:roll_pitch_yaw_deg, "[40, -25, 130]"),
+    (:altitude_km, "420"),
+    (:inclination_deg, "51.6"),
+    (:start_deg, "70"),
+    (:pole_longitude_deg, "250"),
+    (:pointing_gain, "0.3"),
+    (:hold_s, "60"),
+    (:resume_above_deg_s, "0.6"),
+    (:step_s, "0.5"),
+    (:duration_s, "2014"),
+  ])) == """
+    Rates first settled at 1916 s (31.9 min, 0.34 orbits), but rose again.
+    Switched to pointing at 1976 s.
+    Switched to damping at 1994.5 s.
+    At 2014 s the rate is 0.577 deg/s.\n
     """
 }
 
