@@ -106,6 +106,8 @@ fn State.slope(self, inertia: Inertia, moment: Vec3<F64>, field: Vec3<F64>) -> S
   }
 }
 
+pub type BodyAxis = x | y | z
+
 // `rate` is in body axes.
 pub data Body { inertia: Inertia, rate: Vec3<F64>, attitude: Attitude }
 

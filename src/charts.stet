@@ -1,4 +1,5 @@
 // Records a run, and lays it out as the three plots. Many releases get one plot between them.
+import ./body { BodyAxis }
 import ./control { Mode }
 import ./mission { Mission }
 import ./plot { Level, Mark, Panel, Plot }
@@ -7,10 +8,10 @@ import ./sweep { Trial }
 import ./timing
 import ./trace { Point, Trace }
 
-table BodyAxis | color: Str {
-  x            | "#c8402f"
-  y            | "#b07500"
-  z            | "#2468b4"
+table axis_color(axis: BodyAxis) -> Str {
+  :x => "#c8402f"
+  :y => "#b07500"
+  :z => "#2468b4"
 }
 
 table mark_color(mode: Mode) -> Str {
@@ -67,7 +68,11 @@ fn mark(change: ModeChange) -> Mark {
 }
 
 fn Recording.rate_panel(self, axis: BodyAxis) -> Panel {
-  Panel { label: "{axis.name} rate (deg/s)", color: axis.color, points: @rates[Int(axis)].points() }
+  Panel {
+    label: "{axis.name} rate (deg/s)",
+    color: axis_color(axis),
+    points: @rates[Int(axis)].points(),
+  }
 }
 
 fn Recording.total_rate_panel(self, mission: Mission) -> Panel {
@@ -86,7 +91,7 @@ fn Recording.command_panel(self, axis: BodyAxis, mission: Mission) -> Panel {
   limit = mission.coils.saturation.component(Int(axis))
   Panel {
     label: "{axis.name} coil (A·m²)",
-    color: axis.color,
+    color: axis_color(axis),
     points: @commands[Int(axis)].points(),
     levels: [
       Level { value: -limit, label: "−saturation" },

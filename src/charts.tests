@@ -111,7 +111,7 @@ test "any mission, with or without resolutions, is either refused or plotted in 
   resolutions: Change = (:coil_resolution_a_m2, "[{gaps[0].text}, {gaps[1].text}, {gaps[2].text}]")
   entries = extreme_entries(n, pace)
   source = each(cubesat(entries), cubesat(entries + [resolutions]))
-  plan = mission.parse(source) catch mission.Problem(_) | mission.IdleCoil(_) { return }
+  plan = mission.parse(source) catch mission.Problem(_) { return }
   var recording = Recording(plan)
   outcome = simulation.run(plan, sample => recording.add(sample)) catch simulation.TooFast(_) {
     return

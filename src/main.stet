@@ -62,18 +62,13 @@ fn main() -> u8 {
     return match e {
       io.Error(error) => io.report(1, "detumble: {error}")
       json.Error(error) => io.report(2, "detumble: {options.mission}: {error}")
-      mission.Problem(problem) => io.report(2, "detumble: {options.mission}: {problem.message}")
-      mission.IdleCoil(idle) => io.report(2, "detumble: {options.mission}: {idle_message(idle)}")
+      mission.Problem(problem) => io.report(2, "detumble: {options.mission}: {problem}")
       simulation.TooFast(stop) => io.report(2, too_fast_message(stop, options.replay))
       sweep.ReleaseTooFast(found) => io.report(2, too_fast_message(found.stop, found.number))
     }
   }
 
   0
-}
-
-fn idle_message(idle: mission.IdleCoil) -> LogLine {
-  "the {idle.coil.name} coil could never turn on: its coil_resolution_a_m2 is over its saturation"
 }
 
 fn too_fast_message(stop: simulation.TooFast, number: release.Number?) -> LogLine {

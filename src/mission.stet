@@ -3,7 +3,7 @@ import json { Json }
 import vectors { Vec3, vec3 }
 import extra/space { Mat3 }
 import ./attitude { Attitude }
-import ./body { Body, Inertia }
+import ./body { Body, BodyAxis, Inertia }
 import ./coils { Coils }
 import ./control { Gains }
 import ./orbit { Dipole, Field, Orbit }
@@ -96,15 +96,19 @@ data ControllerSection {
   resume_above_deg_s: Positive,
 }
 
-pub table Problem     | message: LogLine {
-  unreal_inertia      | "no real body has this inertia: each principal moment must be above 0, and no more than the other two together"
-  thresholds_reversed | "resume_above_deg_s must be at least settle_below_deg_s"
+// Why a mission is refused, when each of its entries is within its own limits.
+pub type Problem = unreal_inertia | idle_coil(BodyAxis) | thresholds_reversed
+
+Problem is Shown {
+  fn text(self) -> LogLine {
+    match self {
+      :unreal_inertia => "no real body has this inertia: each principal moment must be above 0, and no more than the other two together"
+      :idle_coil(axis) =>
+        "the {axis.name} coil could never turn on: its coil_resolution_a_m2 is over its saturation"
+      :thresholds_reversed => "resume_above_deg_s must be at least settle_below_deg_s"
+    }
+  }
 }
-
-// This coil works, but its first level is past its saturation.
-pub data IdleCoil { coil: CoilName }
-
-pub type CoilName = x | y | z
 
 pub fn parse(source: [u8]) -> Mission {
   claim if succeeds {
@@ -151,8 +155,8 @@ fn SatelliteSection.body(self) -> Body {
 }
 
 fn SatelliteSection.coils(self) -> Coils {
-  for i, coil in CoilName.all {
-    if 0.0 < @coil_saturation_a_m2[i] < @coil_resolution_a_m2[i] { fail IdleCoil { coil } }
+  for i, axis in BodyAxis.all {
+    if 0.0 < @coil_saturation_a_m2[i] < @coil_resolution_a_m2[i] { fail Problem.idle_coil(axis) }
   }
 
   [x, y, z] = @coil_saturation_a_m2

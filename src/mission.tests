@@ -10,8 +10,9 @@ fn verdict(source: Str) -> Text {
   _ = parse(source) catch e {
     return match e {
       json.Error(error) => "{error}"
-      Problem(problem) => problem.name
-      IdleCoil(idle) => "idle {idle.coil.name}"
+      Problem(:unreal_inertia) => "unreal_inertia"
+      Problem(:idle_coil(axis)) => "idle {axis.name}"
+      Problem(:thresholds_reversed) => "thresholds_reversed"
     }
   }
 
@@ -129,7 +130,7 @@ test "a mission is accepted just if each of its working coils can turn on" (
 
   source = Entries { ..model.askew, saturation, resolution }.file()
   if is_idle.find(true) is some(first) {
-    expect parse(source) fails IdleCoil(idle) and Int(idle.coil) == first
+    expect parse(source) fails Problem(:idle_coil(axis)) and Int(axis) == first
   } else {
     expect parse(source) succeeds
   }
