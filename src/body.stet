@@ -111,12 +111,10 @@ pub type BodyAxis = x | y | z
 // `rate` is in body axes.
 pub data Body { inertia: Inertia, rate: Vec3<F64>, attitude: Attitude }
 
-// The satellite could turn over half a turn against the field in one step. Readings that far apart
-// don't even show which way it's turning.
-pub data StepTooLong {}
-
 // Moves the body on from `time` by `seconds`, while its coils hold the magnetic moment `moment`.
-pub fn Body.advance(edit self, moment: Vec3<F64>, field: Field, time: F64, seconds: F64) {
+// Returns false, without moving it, if it could turn over half a turn against the field. Readings
+// that far apart don't even show which way it's turning.
+pub fn Body.advance(edit self, moment: Vec3<F64>, field: Field, time: F64, seconds: F64) -> Bool {
   // The quick bound does for most steps. It's too loose to refuse one, since it supposes that even
   // a coil along a boom could spin it about its thin axis.
   strength = field.max_strength()
@@ -125,11 +123,12 @@ pub fn Body.advance(edit self, moment: Vec3<F64>, field: Field, time: F64, secon
     turn = @max_turn(@inertia.max_acceleration(moment, strength), field, seconds)
   }
 
-  if turn > pi { fail StepTooLong {} }
+  if turn > pi { return false }
 
   substeps = 1 + ((turn / max_substep_turn).to_int() else panic("the turn is a number"))
   length = seconds / F64(substeps)
   for i in 0..substeps { @runge_kutta(moment, field, time + F64(i) * length, length) }
+  true
 }
 
 // How far the body could turn against the field, if its coils give it up to this acceleration.

@@ -24,7 +24,7 @@ fn released(tensor: Mat3<F64>, rate: Vec3<F64>) -> Body {
 }
 
 fn Body.run(edit self, moment: Vec3<F64>, steps: Int, seconds: F64) {
-  for i in 0..steps { @advance(moment, steady, F64(i) * seconds, seconds) }
+  for i in 0..steps { expect @advance(moment, steady, F64(i) * seconds, seconds) }
 }
 
 fn Body.energy(self) -> F64 { @rate.dot(@inertia.tensor.apply(@rate)) / 2.0 }
@@ -139,10 +139,10 @@ test "a magnet swings toward the field like a compass needle" {
 
 test "a step of over half a turn is refused" {
   var body = released(lopsided, vec3(0.0, 3.2, 0.0))
-  expect body.run(coils_off, 1, 1.0) fails StepTooLong {}
+  expect not body.advance(coils_off, steady, 0.0, 1.0)
 
   body = released(lopsided, vec3(0.0, 0.0, 0.0))
-  expect body.run(vec3(1e6, 0.0, 0.0), 1, 1.0) fails StepTooLong {}
+  expect not body.advance(vec3(1e6, 0.0, 0.0), steady, 0.0, 1.0)
 }
 
 test "the half turn counts the spin, what the coils could add, and the field's own turning" {
@@ -150,8 +150,8 @@ test "the half turn counts the spin, what the coils could add, and the field's o
   (spin, moment, seconds) = each((3.137, 0.0, 1.0), (0.0, 520.0, 1.0), (0.0, 0.0, 790.0))
   start = released(diagonal(0.01, 0.01, 0.01), vec3(0.0, spin, 0.0))
   var allowed = copy start, refused = copy start
-  expect allowed.run(vec3(moment, 0.0, 0.0), 1, seconds) succeeds
-  expect refused.run(vec3(moment, 0.0, 0.0), 1, seconds * 1.01) fails StepTooLong {}
+  expect allowed.advance(vec3(moment, 0.0, 0.0), steady, 0.0, seconds)
+  expect not refused.advance(vec3(moment, 0.0, 0.0), steady, 0.0, seconds * 1.01)
 }
 
 // Tries the field in many directions, and returns the most angular acceleration that it gave.
@@ -192,15 +192,15 @@ test "the stop counts on all the spin that a command could give, and on no more 
   spare = pi / seconds - field.max_turn_rate()
   var allowed = released(tensor, vec3(spare - 2.02 / seconds, 0.0, 0.0))
   var refused = released(tensor, vec3(spare - 0.999 / seconds, 0.0, 0.0))
-  expect allowed.advance(moment, field, 0.0, seconds) succeeds
-  expect refused.advance(moment, field, 0.0, seconds) fails StepTooLong {}
+  expect allowed.advance(moment, field, 0.0, seconds)
+  expect not refused.advance(moment, field, 0.0, seconds)
 }
 
 test "a boom's long step ends where many short ones do" {
   start = released(diagonal(0.5, each(0.5, 0.5019), 0.002), vec3(0.035, 0.035, 0.01))
   moment = vec3(each(0.0, 0.04), 0.0, 4.0)
   var body = copy start, finely = copy start
-  body.advance(moment, steady, 0.0, 10.0)
+  expect body.advance(moment, steady, 0.0, 10.0)
   finely.run(moment, 1000, 0.01)
   expect (body.rate - finely.rate).length() < 1e-8
   expect (body.attitude.parts() - finely.attitude.parts()).length() < 1e-7

@@ -128,7 +128,7 @@ test "any mission's releases are either refused or summed up in full" (
   pace: Pace,
 ) {
   plan = mission.parse(cubesat(extreme_entries(n, pace))) catch mission.Problem(_) { return }
-  trials = sweep.run(plan, 3) catch sweep.ReleaseTooFast(_) { return }
+  trials = sweep.run(plan, 3) catch simulation.TooFast(_) { return }
   svg = settled_plot(plan, trials).svg()
   for text in [svg, report.write_spread(plan, trials), report.write_csv(trials)] {
     expect not text.contains("NaN") and not text.contains("Infinity")

@@ -1,14 +1,12 @@
 import cli
 import io
 import json
-import system
 import ./charts { Recording }
 import ./mission { Mission }
 import ./release
 import ./report
 import ./simulation
 import ./sweep
-import ./timing
 
 // Simulates a satellite's magnetic detumbling, prints when its rates settle, and plots the run.
 data Options {
@@ -22,8 +20,9 @@ Options is cli.Cli {
   mission as "MISSION", out as "-o --out FOLDER", releases as "--releases N", replay as "--replay K"
 }
 
-fn detumble(mission_file: Path, folder: Path, options: Options) {
-  plan = mission.parse(io.read(mission_file))
+fn detumble(options: Options) {
+  plan = mission.parse(io.read(options.mission.path()))
+  folder: Path = if options.out is some(out) { out.path() } else { "plots" }
   if options.releases is some(count) {
     run_many(plan, count, folder)
   } else if options.replay is some(number) {
@@ -57,22 +56,14 @@ fn run_many(plan: Mission, count: release.Number, folder: Path) {
 
 fn main() -> u8 {
   options = cli.read<Options>("detumble") catch e { return cli.report(e) }
-  folder: Path = if options.out is some(out) { out.path() } else { "plots" }
-  detumble(options.mission.path(), folder, options) catch e {
+  detumble(options) catch e {
     return match e {
       io.Error(error) => io.report(1, "detumble: {error}")
       json.Error(error) => io.report(2, "detumble: {options.mission}: {error}")
       mission.Problem(problem) => io.report(2, "detumble: {options.mission}: {problem}")
-      simulation.TooFast(stop) => io.report(2, too_fast_message(stop, options.replay))
-      sweep.ReleaseTooFast(found) => io.report(2, too_fast_message(found.stop, found.number))
+      simulation.TooFast(stop) => io.report(2, "detumble: {stop}")
     }
   }
 
   0
-}
-
-fn too_fast_message(stop: simulation.TooFast, number: release.Number?) -> LogLine {
-  place: LogLine = if number is some(known) { "release {known}: " } else { "" }
-  time = system.unquoted_line(timing.show(stop.time))
-  "detumble: {place}at {time}, the satellite could turn over 180 deg in one step, so shorten step_s"
 }

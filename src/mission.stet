@@ -20,6 +20,7 @@ pub data Mission {
   step: Step,
   steps: Int,
   total_spin_deg_s: F64,  // From the file's own figures, which a trip through radians would round.
+  release_number: release.Number? = none,  // Which release this is, unless it's the file's own.
 } where steps > 0
 
 pub fn Mission.duration(self) -> Seconds { @step * @steps }
@@ -28,7 +29,7 @@ pub fn Mission.release(self, number: release.Number) -> Release {
   release.numbered(number, @total_spin_deg_s)
 }
 
-// Returns the mission that its file would give with these figures pasted in.
+// Returns the mission that its file would give with these figures pasted in, under their number.
 pub fn Mission.with_release(self, figures: Release) -> Mission {
   Mission {
     ..self,
@@ -38,6 +39,7 @@ pub fn Mission.with_release(self, figures: Release) -> Mission {
       dipole: Dipole { ..@field.dipole, pole_longitude: figures.pole_longitude_deg.to_radians() },
     },
     total_spin_deg_s: figures.spin_deg_s.length(),
+    release_number: figures.number,
   }
 }
 

@@ -4,8 +4,9 @@ import vectors { Vec3, vec3 }
 
 pub type Number = Int where 1 <= it <= 10_000, "must be from 1 to 10000"
 
-// These entries of a mission file, in that file's units.
+// A release's number, and the entries that it replaces in a mission file, in that file's units.
 pub data Release {
+  number: Number,
   spin_deg_s: Vec3<F64>,
   start_deg: F64,
   roll_pitch_yaw_deg: Vec3<F64>,
@@ -20,6 +21,7 @@ pub fn numbered(number: Number, total_spin_deg_s: F64) -> Release {
   across = total_spin_deg_s * (1.0 - z * z).sqrt()
   around = (360.0 * b).to_radians()
   Release {
+    number,
     spin_deg_s: vec3(across * around.cos(), across * around.sin(), total_spin_deg_s * z),
     start_deg: 360.0 * c,
     roll_pitch_yaw_deg: vec3(360.0 * d, (2.0 * e - 1.0).asin().to_degrees(), 360.0 * f),

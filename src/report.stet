@@ -103,7 +103,7 @@ pub fn write_spread(mission: Mission, trials: [Trial]) -> Text {
   claim before risen_line(count, highest, peak) {
     count == trials.count(trial => trial.rise is not none)
       and any trial in trials {
-        trial.number == highest and trial.rise is some(rise) and identical(rise.peak, peak)
+        trial.release.number == highest and trial.rise is some(rise) and identical(rise.peak, peak)
       }
       and every trial in trials {
         if trial.rise is some(rise) { not rise.peak > peak }
@@ -125,7 +125,7 @@ pub fn write_spread(mission: Mission, trials: [Trial]) -> Text {
   }
 
   // Of equal peaks, `max_by` gives the first.
-  peaks = trials.filter_map(trial => trial.rise.map(rise => (trial.number, rise.peak)))
+  peaks = trials.filter_map(trial => trial.rise.map(rise => (trial.release.number, rise.peak)))
   if peaks.max_by(((_, peak)) => peak) is some((number, peak)) {
     text.add(risen_line(peaks.size, number, peak))
   }
@@ -157,7 +157,7 @@ fn worst_line(mission: Mission, worst: Trial) -> Text {
     "did not settle, and ended at {show_rate(worst.final_rate)}"
   }
 
-  "The worst was release {worst.number}, which {ending}.\n"
+  "The worst was release {worst.release.number}, which {ending}.\n"
 }
 
 pub fn write_csv(trials: [Trial]) -> Text {
@@ -168,10 +168,11 @@ pub fn write_csv(trials: [Trial]) -> Text {
 
 // The release's figures aren't rounded, so that a mission file reads them back exactly.
 fn csv_row(trial: Trial) -> Text {
-  (spin, angles) = (trial.figures.spin_deg_s, trial.figures.roll_pitch_yaw_deg)
+  figures = trial.release
+  (spin, angles) = (figures.spin_deg_s, figures.roll_pitch_yaw_deg)
   settled = if trial.settled is some(time) { timing.figure(time) } else { "" }
-  "{trial.number},{spin.x},{spin.y},{spin.z},{trial.figures.start_deg},"
-    + "{angles.x},{angles.y},{angles.z},{trial.figures.pole_longitude_deg},"
+  "{figures.number},{spin.x},{spin.y},{spin.z},{figures.start_deg},"
+    + "{angles.x},{angles.y},{angles.z},{figures.pole_longitude_deg},"
     + "{settled},{trial.switches},{rate_figure(trial.final_rate)}\n"
 }
 

@@ -121,13 +121,18 @@ test "only equal peaks tie, and then the lowest release is named" {
 
 test "the table has a header, and a row with each release's figures and results" {
   figures = release.Release {
+    number: 1,
     spin_deg_s: vec3(1.0, -2.0, 0.1 + 0.2),
     start_deg: 4.0,
     roll_pitch_yaw_deg: vec3(5.0, -6.5, 7.0),
     pole_longitude_deg: 8.0,
   }
 
-  trials = [Trial { ..trial(1, 12.5), figures, switches: 3 }, Trial { ..trial(2, none), figures }]
+  trials = [
+    Trial { ..trial(1, 12.5), release: figures, switches: 3 },
+    Trial { ..trial(2, none), release: release.Release { ..figures, number: 2 } },
+  ]
+
   expect write_csv(trials) == """
     release,spin_x_deg_s,spin_y_deg_s,spin_z_deg_s,start_deg,roll_deg,pitch_deg,yaw_deg,pole_longitude_deg,settled_s,switches,final_rate_deg_s
     1,1,-2,0.30000000000000004,4,5,-6.5,7,8,12.5,3,0.573
@@ -140,7 +145,8 @@ test "every release's row, pasted into the mission, gives exactly that release" 
   plan = mission.parse(source)
   for number in 1..=10_000 {
     figures = plan.release(number)
-    row = csv_row(Trial { ..trial(number, none), figures })
-    expect mission.parse(pasted(source, row)) == plan.with_release(figures)
+    row = csv_row(Trial { ..trial(number, none), release: figures })
+    read_back = mission.parse(pasted(source, row))
+    expect Mission { ..read_back, release_number: number } == plan.with_release(figures)
   }
 }

@@ -81,8 +81,7 @@ pub fn fly(source: Str) -> Flight {
 // Returns a release's result, without running it.
 pub fn trial(number: release.Number, settled: Seconds?) -> Trial {
   Trial {
-    number,
-    figures: release.numbered(number, 1.0),
+    release: release.numbered(number, 1.0),
     settled,
     switches: if settled is none { 0 } else { 1 },
     final_rate: 0.01,

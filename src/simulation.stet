@@ -1,11 +1,13 @@
 // Closes the loop. In each step the controller reads the field, picks its mode and sets the coils,
 // which then hold that command while the body moves.
+import system
 import vectors { Vec3 }
 import extra/space
 import ./body { Body }
 import ./coils
 import ./control { Mode }
 import ./mission { Mission }
+import ./release
 import ./switching { Rise, Switch, crossings, is_held, is_hold_start, is_rise, switch_steps }
 import ./timing { Seconds }
 
@@ -34,7 +36,15 @@ pub fn Outcome.settling_time(self, mission: Mission) -> Seconds? {
 }
 
 // The step that starts at this time is too long for the spin that the satellite could reach in it.
-pub data TooFast { time: Seconds }
+pub data TooFast { time: Seconds, release_number: release.Number? }
+
+TooFast is Shown {
+  fn text(self) -> LogLine {
+    place: LogLine = if @release_number is some(number) { "release {number}: " } else { "" }
+    time = system.unquoted_line(timing.show(@time))
+    "{place}at {time}, the satellite could turn over 180 deg in one step, so shorten step_s"
+  }
+}
 
 // Passes every sample to `record`, from the release to the end of the last step.
 pub fn run(mission: Mission, record: fn(Sample)) -> Outcome {
@@ -168,20 +178,15 @@ pub fn run(mission: Mission, record: fn(Sample)) -> Outcome {
 
 // Takes the satellite from the start of a step to its end.
 fn move(edit satellite: Body, mission: Mission, command: Vec3<F64>, step: Int) {
-  claim if succeeds { Body.advance.calls.size == 1 }
+  claim if succeeds { Body.advance.calls.size == 1 and Body.advance returned true }
   claim before Body.advance(start, _, _, _, _) { identical(start, old satellite) }
   claim before Body.advance(_, moment, _, _, _) { identical(moment, command) }
   claim every Body.advance(moved, _, _, _, _) returned _ { identical(moved, satellite) }
 
   time = mission.step * step
   seconds = timing.to_float(mission.step)
-  satellite.advance(
-    command,
-    mission.field,
-    timing.to_float(time),
-    seconds,
-  ) catch body.StepTooLong(_) {
-    fail TooFast { time }
+  if not satellite.advance(command, mission.field, timing.to_float(time), seconds) {
+    fail TooFast { time, release_number: mission.release_number }
   }
 }
 

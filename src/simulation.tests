@@ -76,7 +76,10 @@ test "with dead coils, nothing slows it" {
 }
 
 test "a spin that's too fast for the step stops the run" {
-  expect fly(cubesat([long_steps, (:spin_deg_s, "[200, 0, 0]")])) fails TooFast { time: 0 }
+  expect fly(cubesat([long_steps, (:spin_deg_s, "[200, 0, 0]")])) fails TooFast {
+    time: 0,
+    release_number: none,
+  }
 }
 
 test "a run that's spun up until it's too fast stops at the step that it can't take" {

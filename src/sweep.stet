@@ -19,8 +19,7 @@ pub type Percentage = Int where 1 <= it <= 100
 
 // How one release went.
 pub data Trial {
-  number: release.Number,
-  figures: Release,
+  release: Release,
   settled: Seconds?,  // Its first settling.
   switches: Int,
   final_rate: F64,  // In radians a second.
@@ -31,8 +30,6 @@ pub data Trial {
 pub fn Trial.is_cut_off(self) -> Bool { @settled is none and @ends_in_hold }
 
 pub fn Trial.went_back(self) -> Bool { @switches > 1 }
-
-pub data ReleaseTooFast { number: release.Number, stop: simulation.TooFast }
 
 // Runs releases 1 to `count`, or fails with the lowest that's too fast for the step.
 pub fn run(mission: Mission, count: release.Number) -> List<Trial> {
@@ -67,8 +64,8 @@ fn run_trial(mission: Mission, number: release.Number) -> Trial {
   // Its results are those of the run that its figures give.
   claim if succeeds {
     last simulation.run(plan, _) returned outcome
-      and result.number == number
-      and identical(plan, mission.with_release(result.figures))
+      and result.release.number == number
+      and identical(plan, mission.with_release(result.release))
       and simulation.is_first_settling(result.settled, outcome.rates, plan)
       and result.switches == switch_steps(outcome.rates, mission.rule).size
       and result.is_cut_off()
@@ -79,13 +76,9 @@ fn run_trial(mission: Mission, number: release.Number) -> Trial {
 
   figures = mission.release(number)
   plan = mission.with_release(figures)
-  outcome = simulation.run(plan, _ => {}) catch simulation.TooFast(stop) {
-    fail ReleaseTooFast { number, stop }
-  }
-
+  outcome = simulation.run(plan, _ => {})
   Trial {
-    number,
-    figures,
+    release: figures,
     settled: outcome.settling_time(plan),
     switches: outcome.changes.size,
     final_rate: outcome.final_rate,

@@ -32,30 +32,33 @@ test "a percentage's time is the first by which enough had settled" (
 }
 
 test "the worst is the last to settle, and the lowest of a tie" {
-  expect worst(settling_at([10, 30, 20, 30])).number == 2
+  expect worst(settling_at([10, 30, 20, 30])).release.number == 2
 }
 
 test "an unsettled release is worse than any that settled, however fast that one ended" {
-  expect worst([Trial { ..trial(1, 50), final_rate: 9.0 }, trial(2, none), trial(3, 90)]).number
-    == 2
+  expect worst([
+    Trial { ..trial(1, 50), final_rate: 9.0 },
+    trial(2, none),
+    trial(3, 90),
+  ]).release.number == 2
 }
 
 test "of those that didn't settle, the worst ended fastest, and is the lowest of a tie" {
-  expect worst(ending_at([1.0, 3.0, 2.0, 3.0])).number == 2
-  expect worst(ending_at([0.0, 0.0])).number == 1
-  expect worst(ending_at([1.0, 1.000_000_01])).number == 2
+  expect worst(ending_at([1.0, 3.0, 2.0, 3.0])).release.number == 2
+  expect worst(ending_at([0.0, 0.0])).release.number == 1
+  expect worst(ending_at([1.0, 1.000_000_01])).release.number == 2
 }
 
 test "rounding doesn't pick the worst of releases that all keep their rate" {
   coasting = cubesat([(:xx, "0.035"), (:yy, "0.035"), dead_coils, (:duration_s, "20")])
 
-  expect worst(run(mission.parse(coasting), 40)).number == 1
+  expect worst(run(mission.parse(coasting), 40)).release.number == 1
 }
 
 test "a release is the same run however many there are" {
   plan = mission.parse(Entries { ..model.askew, duration: 5.0 }.file())
   all = run(plan, 600)
-  expect all.map(each => Int(each.number)) == List.filled_by(600, i => i + 1)
+  expect all.map(each => Int(each.release.number)) == List.filled_by(600, i => i + 1)
   for count in [1, 7, batch_size, batch_size + 1] { expect run(plan, count) == all[..count] }
 }
 
@@ -64,7 +67,7 @@ fn expect_as_modeled(duration: F64) -> List<Trial> {
   entries = Entries { ..model.askew, duration }
   trials = run(mission.parse(entries.file()), 24)
   for found in trials {
-    rows = entries.release(found.number).rows()
+    rows = entries.release(found.release.number).rows()
     switches = model.switch_steps(rows)
     final_rate = rows[rows.size - 1].rate.length()
 
