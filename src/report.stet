@@ -1,7 +1,7 @@
 // The text that the command prints, and the table of releases that it saves.
 import ./mission { Mission }
 import ./simulation { Outcome, has_every_switch, has_right_ending }
-import ./sweep { Percentage, Trial }
+import ./sweep { Percentage, Rises, Trial }
 import ./switching { is_held, is_hold_start }
 import ./timing { Seconds, show }
 
@@ -100,42 +100,37 @@ pub fn write_spread(mission: Mission, trials: [Trial]) -> Text {
   // It tells of rises if and only if a release had one. It counts them all, and none peaked higher
   // than the release that it names.
   claim risen_line.calls.size == if trials.any(trial => trial.rise is not none) { 1 } else { 0 }
-  claim before risen_line(count, highest, peak) {
-    count == trials.count(trial => trial.rise is not none)
+  claim before risen_line(told) {
+    told.count == trials.count(trial => trial.rise is not none)
       and any trial in trials {
-        trial.release.number == highest and trial.rise is some(rise) and identical(rise.peak, peak)
+        trial.release.number == told.highest
+          and trial.rise is some(rise)
+          and identical(rise.peak, told.peak)
       }
       and every trial in trials {
-        if trial.rise is some(rise) { not rise.peak > peak }
+        if trial.rise is some(rise) { not rise.peak > told.peak }
       }
   }
 
-  settled = trials.count(trial => trial.settled is not none)
+  counts = sweep.counts(trials)
   spin = mission.total_spin_deg_s.to_fixed(3)
-  var text = "Releases settled: {settled} of {trials.size}, from {spin} deg/s.\n"
+  var text = "Releases settled: {counts.settled} of {trials.size}, from {spin} deg/s.\n"
   for percentage in sweep.percentages { text.add(percentage_line(mission, trials, percentage)) }
   text.add(worst_line(mission, sweep.worst(trials)))
 
-  cut_off = trials.count(trial => trial.is_cut_off())
-  if cut_off > 0 { text.add("Cut off during a first hold: {cut_off}.\n") }
-
-  went_back = trials.count(trial => trial.went_back())
-  if went_back > 0 {
-    text.add("Settled, but went back to damping: {went_back}.\n")
+  if counts.cut_off > 0 { text.add("Cut off during a first hold: {counts.cut_off}.\n") }
+  if counts.went_back > 0 {
+    text.add("Settled, but went back to damping: {counts.went_back}.\n")
   }
 
-  // Of equal peaks, `max_by` gives the first.
-  peaks = trials.filter_map(trial => trial.rise.map(rise => (trial.release.number, rise.peak)))
-  if peaks.max_by(((_, peak)) => peak) is some((number, peak)) {
-    text.add(risen_line(peaks.size, number, peak))
-  }
+  if sweep.rises(trials) is some(rises) { text.add(risen_line(rises)) }
 
   text
 }
 
-fn risen_line(count: Int, highest: Int, peak: F64) -> Text {
-  "Rose to the settle threshold again while pointing: {count}. "
-    + "Release {highest} peaked highest, at {show_rate(peak)}.\n"
+fn risen_line(rises: Rises) -> Text {
+  "Rose to the settle threshold again while pointing: {rises.count}. "
+    + "Release {rises.highest} peaked highest, at {show_rate(rises.peak)}.\n"
 }
 
 fn percentage_line(mission: Mission, trials: [Trial], percentage: Percentage) -> Text {

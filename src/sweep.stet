@@ -1,4 +1,4 @@
-// Runs many releases of one mission, and works out how their settling times are spread.
+// A sweep runs releases 1 to N of one mission. This module runs one, and sums up its trials.
 import parallel
 import ./mission { Mission }
 import ./release { Release }
@@ -167,4 +167,25 @@ pub fn worst(trials: [Trial]) -> Trial {
   }
 
   found else panic("some trial has the highest rate or the latest time")
+}
+
+// How many trials settled, how many were cut off during a first hold, and how many went back.
+pub data Counts { settled: Int, cut_off: Int, went_back: Int }
+
+pub fn counts(trials: [Trial]) -> Counts {
+  Counts {
+    settled: trials.count(trial => trial.settled is not none),
+    cut_off: trials.count(trial => trial.is_cut_off()),
+    went_back: trials.count(trial => trial.went_back()),
+  }
+}
+
+// How many trials rose to the threshold while pointing, which one peaked highest, and its peak.
+pub data Rises { count: Int, highest: release.Number, peak: F64 }
+
+// Returns none if no trial rose. Only equal peaks tie, and `max_by` gives the first of them.
+pub fn rises(trials: [Trial]) -> Rises? {
+  peaks = trials.filter_map(trial => trial.rise.map(rise => (trial.release.number, rise.peak)))
+  (highest, peak) = try peaks.max_by(((_, peak)) => peak)
+  Rises { count: peaks.size, highest, peak }
 }
