@@ -1,4 +1,4 @@
-// Records a run, and lays it out as the three plots. Many releases get one plot between them.
+// Records a run, and lays it out as the three plots. A sweep gets one plot for all its releases.
 import ./body { BodyAxis }
 import ./control { Mode }
 import ./mission { Mission }

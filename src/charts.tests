@@ -1,7 +1,7 @@
 import vectors { vec3 }
 import ./drawing
-import ./report
 import ./samples { Change, cubesat, trial }
+import ./sweep_report
 
 test "each plot shows its own quantity, in its own units, with the switch marked" {
   plan = mission.parse(cubesat())
@@ -130,7 +130,7 @@ test "any mission's releases are either refused or summed up in full" (
   plan = mission.parse(cubesat(extreme_entries(n, pace))) catch mission.Problem(_) { return }
   trials = sweep.run(plan, 3) catch simulation.TooFast(_) { return }
   svg = settled_plot(plan, trials).svg()
-  for text in [svg, report.write_spread(plan, trials), report.write_csv(trials)] {
+  for text in [svg, sweep_report.write(plan, trials), sweep_report.write_csv(trials)] {
     expect not text.contains("NaN") and not text.contains("Infinity")
   }
 }

@@ -7,6 +7,7 @@ import ./release
 import ./report
 import ./simulation
 import ./sweep
+import ./sweep_report
 
 // Simulates a satellite's magnetic detumbling, prints when its rates settle, and plots the run.
 data Options {
@@ -24,7 +25,7 @@ fn detumble(options: Options) {
   plan = mission.parse(io.read(options.mission.path()))
   folder: Path = if options.out is some(out) { out.path() } else { "plots" }
   if options.releases is some(count) {
-    run_many(plan, count, folder)
+    run_sweep(plan, count, folder)
   } else if options.replay is some(number) {
     run_one(plan.with_release(plan.release(number)), folder)
   } else {
@@ -45,12 +46,12 @@ fn run_one(plan: Mission, folder: Path) {
   }
 }
 
-fn run_many(plan: Mission, count: release.Number, folder: Path) {
+fn run_sweep(plan: Mission, count: release.Number, folder: Path) {
   trials = sweep.run(plan, count)
-  io.write_stdout(report.write_spread(plan, trials))
+  io.write_stdout(sweep_report.write(plan, trials))
 
   io.make_folders(folder)
-  io.save("{folder}/releases.csv", report.write_csv(trials))
+  io.save("{folder}/releases.csv", sweep_report.write_csv(trials))
   io.save("{folder}/settled.svg", charts.settled_plot(plan, trials).svg())
 }
 

@@ -45,7 +45,7 @@ pub fn Mission.with_release(self, figures: Release) -> Mission {
 
 // Rounding can put a rate that equals the settle threshold just under it. So a rate has to be under
 // by this share of the threshold, which is far more than rounding and far less than a gyro sees.
-const tie_margin = 1e-9
+const settle_margin = 1e-9
 
 // These limits are far beyond any satellite. They keep the arithmetic from overflowing.
 type Signed = F64 where -1e12 <= it <= 1e12, "must be from -1e12 to 1e12"
@@ -203,7 +203,7 @@ fn ControllerSection.rule(self, step: Step) -> Rule {
 
   if @resume_above_deg_s < @settle_below_deg_s { fail Problem.thresholds_reversed }
   Rule {
-    settle_below: @settle_below_deg_s.to_radians() * (1.0 - tie_margin),
+    settle_below: @settle_below_deg_s.to_radians() * (1.0 - settle_margin),
     hold_steps: whole_steps(@hold_s, step),
     resume_above: @resume_above_deg_s.to_radians(),
   }

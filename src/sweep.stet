@@ -9,8 +9,8 @@ import ./timing { Seconds }
 // The releases are run in batches, so that one that's too fast doesn't wait for all the rest.
 const batch_size = 256
 
-// Equal rates can end up a rounding error apart. So those within this share of each other tie.
-const tie_margin = 1e-9
+// Equal final rates can be a rounding error apart. So those within this share of each other tie.
+const final_rate_margin = 1e-9
 
 // The percentages whose times are printed and marked.
 pub const percentages: [Percentage; 2] = [50, 95]
@@ -160,7 +160,7 @@ pub fn worst(trials: [Trial]) -> Trial {
 
   unsettled = trials.filter(trial => trial.settled is none)
   found = if unsettled.map(trial => trial.final_rate).max() is some(highest) {
-    unsettled.first_where(trial => trial.final_rate * (1.0 + tie_margin) >= highest)
+    unsettled.first_where(trial => trial.final_rate * (1.0 + final_rate_margin) >= highest)
   } else {
     latest = settling_times(trials).last()
     trials.first_where(trial => trial.settled == latest)
