@@ -1,3 +1,5 @@
+import vectors { vec3 }
+import extra/space { Mat3 }
 import ./orbit { Dipole, Orbit }
 import ./release
 import ./samples { scaled }
@@ -10,15 +12,15 @@ const steady = Field {
 
 const coils_off = vec3(0.0, 0.0, 0.0)
 
-const lopsided = Mat3 {
+pub const lopsided = Mat3 {
   x: vec3(0.040, 0.002, -0.001),
   y: vec3(0.002, 0.030, 0.003),
   z: vec3(-0.001, 0.003, 0.020),
 }
 
-fn diagonal(x: F64, y: F64, z: F64) -> Mat3<F64> { Mat3.from_scale(vec3(x, y, z)) }
+pub fn diagonal(x: F64, y: F64, z: F64) -> Mat3<F64> { Mat3.from_scale(vec3(x, y, z)) }
 
-fn released(tensor: Mat3<F64>, rate: Vec3<F64>) -> Body {
+pub fn released(tensor: Mat3<F64>, rate: Vec3<F64>) -> Body {
   inertia = Inertia.of(tensor) else panic("the tensor is a real body's")
   Body { inertia, rate, attitude: Attitude.from_angles(0.0, 0.0, 0.0) }
 }
@@ -30,29 +32,6 @@ fn Body.run(edit self, moment: Vec3<F64>, steps: Int, seconds: F64) {
 fn Body.energy(self) -> F64 { @rate.dot(@inertia.tensor.apply(@rate)) / 2.0 }
 
 fn Body.momentum(self) -> Vec3<F64> { @attitude.rotation.rotate(@inertia.tensor.apply(@rate)) }
-
-test "only the inertia of a real body is accepted" {
-  expect Inertia.of(lopsided) is not none
-  expect Inertia.of(diagonal(0.00333, 0.00333, 0.00667)) is not none  // A flat plate, rounded.
-  expect Inertia.of(diagonal(0.0033, 0.0033, 0.0067)) is none  // The same, with too few figures.
-  expect Inertia.of(diagonal(1.0, 1.0, 2.1)) is none
-  expect Inertia.of(diagonal(1.0, 1.0, 0.0)) is none
-  expect Inertia.of(diagonal(-1.0, -1.0, -1.0)) is none
-
-  // The principal moments are 0.4, 1 and 1.6, which the diagonal doesn't show.
-  skewed = Mat3 { x: vec3(1.0, 0.6, 0.0), y: vec3(0.6, 1.0, 0.0), z: vec3(0.0, 0.0, 1.0) }
-  expect Inertia.of(skewed) is none
-}
-
-test "rounded figures get room of about 2% of the smallest moment" {
-  expect Inertia.of(diagonal(1.0, 1.00019, 0.000187)) is not none
-  expect Inertia.of(diagonal(1.0, 1.00019, 0.000186)) is none
-}
-
-test "a thin rod's long moments can't differ by more than its short one" {
-  expect Inertia.of(diagonal(1.0, 1.0, 1e-6)) is not none
-  expect Inertia.of(diagonal(1.0, 1.005, 1e-6)) is none
-}
 
 test "with the coils off, energy and momentum are kept, even over long steps" (
   x: i8,
@@ -204,18 +183,4 @@ test "a boom's long step ends where many short ones do" {
   finely.run(moment, 1000, 0.01)
   expect (body.rate - finely.rate).length() < 1e-8
   expect (body.attitude.parts() - finely.attitude.parts()).length() < 1e-7
-}
-
-const nothing_added = Conserved { energy: 0.0, momentum: 0.0 }
-
-test "a spin about a principal axis gets its energy back, with no wobble to correct" {
-  body = released(diagonal(0.04, 0.03, 0.02), vec3(0.0, 0.0, 1.0))
-  restored = body.inertia.without_drift(body.rate, body.rate * (1.0 - 1e-10), nothing_added, 0.04)
-  expect (restored - body.rate).length() < 1e-15
-}
-
-test "a difference that's too large to be drift is left alone" {
-  body = released(lopsided, vec3(0.6, -0.5, 0.7))
-  after = body.rate * (1.0 - 1e-6)
-  expect body.inertia.without_drift(body.rate, after, nothing_added, 0.04) == after
 }

@@ -3,9 +3,10 @@ import json { Json }
 import vectors { Vec3, vec3 }
 import extra/space { Mat3 }
 import ./attitude { Attitude }
-import ./body { Body, BodyAxis, Inertia }
+import ./body { Body, BodyAxis }
 import ./coils { Coils }
 import ./control { Gains }
+import ./inertia { Inertia }
 import ./orbit { Dipole, Field, Orbit }
 import ./release { Release }
 import ./switching { Rule }
