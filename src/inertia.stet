@@ -11,7 +11,7 @@ pub fn Inertia.of(tensor: Mat3<F64>) -> Inertia? {
 
   // No principal moment is more than the other two together. A flat plate is right at that limit,
   // so leave room for figures that were rounded. The room is a share of the smallest moment, which
-  // keeps the rate from turning faster than the body does, as `Body.advance` assumes.
+  // keeps the rate from turning faster than the body does, as turn.stet assumes.
   half_trace = (tensor.x.x + tensor.y.y + tensor.z.z) / 2.0
   room = 0.01 / norm(inverse)
   if not is_positive_definite(Mat3.identity<F64>() * (half_trace + room) - tensor) { return none }
