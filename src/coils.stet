@@ -12,12 +12,13 @@ pub type Coils {
 }
   claim is_within(@command, @saturation)
   claim are_multiples(@command, @resolution)
-  claim is_buildable(@saturation.x, @resolution.x)
-    and is_buildable(@saturation.y, @resolution.y)
-    and is_buildable(@saturation.z, @resolution.z)
+  claim is_in_range(@saturation.x, @resolution.x)
+    and is_in_range(@saturation.y, @resolution.y)
+    and is_in_range(@saturation.z, @resolution.z)
 
-// A mission file's limits, which keep a moment over a resolution from overflowing.
-fn is_buildable(saturation: F64, resolution: F64) -> Bool {
+// These ranges keep a moment over a resolution from overflowing. They allow a coil that can never
+// turn on, which `mission.parse` refuses.
+fn is_in_range(saturation: F64, resolution: F64) -> Bool {
   0.0 <= saturation <= 1e12 and (resolution == 0.0 or 1e-12 <= resolution <= 1e12)
 }
 
@@ -95,10 +96,10 @@ spec fn has_level(saturation: F64, resolution: F64) -> Bool {
 }
 
 // A saturation of 0 stands for a coil that's missing or dead.
-pub fn Coils.off(saturation: Vec3<F64>, resolution: Vec3<F64> = vec3(0.0, 0.0, 0.0)) -> Coils {
-  require is_buildable(saturation.x, resolution.x)
-  require is_buildable(saturation.y, resolution.y)
-  require is_buildable(saturation.z, resolution.z)
+pub fn Coils.off(saturation: Vec3<F64>, resolution: Vec3<F64>) -> Coils {
+  require is_in_range(saturation.x, resolution.x)
+  require is_in_range(saturation.y, resolution.y)
+  require is_in_range(saturation.z, resolution.z)
   claim identical(result.saturation, saturation) and identical(result.resolution, resolution)
 
   Coils { saturation, resolution, command: vec3(0.0, 0.0, 0.0) }
@@ -108,10 +109,6 @@ pub fn Coils.off(saturation: Vec3<F64>, resolution: Vec3<F64> = vec3(0.0, 0.0, 0
 pub fn Coils.drive(edit self, wanted: Vec3<F64>) {
   require not wanted.x.is_nan(), not wanted.y.is_nan(), not wanted.z.is_nan()
   claim identical(@saturation, old @saturation) and identical(@resolution, old @resolution)
-  claim if @resolution == vec3(0.0, 0.0, 0.0) and is_within(wanted, @saturation) {
-    @command == wanted
-  }
-
   claim is_answer(@command.x, wanted.x, @saturation.x, @resolution.x)
     and is_answer(@command.y, wanted.y, @saturation.y, @resolution.y)
     and is_answer(@command.z, wanted.z, @saturation.z, @resolution.z)
@@ -125,7 +122,7 @@ pub fn Coils.drive(edit self, wanted: Vec3<F64>) {
 
 // Of the moments that one coil can give, returns the nearest to what's wanted.
 fn nearest_moment(wanted: F64, saturation: F64, resolution: F64) -> F64 {
-  proved require not wanted.is_nan(), is_buildable(saturation, resolution)
+  proved require not wanted.is_nan(), is_in_range(saturation, resolution)
   claim result.abs() <= saturation
   claim is_multiple(result, resolution)
   claim is_answer(result, wanted, saturation, resolution)
@@ -159,10 +156,18 @@ fn last_multiple(saturation: F64, resolution: F64) -> F64 {
 
   levels = in_levels(saturation, resolution)
   multiple = levels.floor() * resolution
+
+  // Rounding down never adds, so the multiple is at most a few last digits over the saturation.
   prove multiple <= levels * resolution
   prove multiple <= saturation + (saturation * 6e-15 + resolution * 1e-15)
+
+  // It takes off less than a level, so there's no room for another, whichever of the two is
+  // returned.
   prove multiple + resolution >= saturation - (saturation + resolution) * 7e-15
   prove is_last(multiple, saturation, resolution) and is_last(saturation, saturation, resolution)
+
+  // Unless it's 0, it's a whole level or more. Next to that, those last digits are so small that
+  // the saturation counts as the same multiple.
   prove levels.floor() == 0.0 or levels.floor() >= 1.0
   prove multiple == 0.0 or multiple >= resolution
   prove multiple == 0.0 or is_times(min(multiple, saturation), levels.floor(), resolution)

@@ -48,6 +48,7 @@ TooFast is Shown {
 
 // Passes every sample to `record`, from the release to the end of the last step.
 pub fn run(mission: Mission, record: fn(Sample)) -> Outcome {
+  // Only commands that the coils can give ever move the satellite.
   claim before Body.advance(_, moment, _, _, _) {
     coils.is_within(moment, mission.coils.saturation)
       and coils.are_multiples(moment, mission.coils.resolution)
@@ -79,44 +80,23 @@ pub fn run(mission: Mission, record: fn(Sample)) -> Outcome {
 
   // The outcome's rates are the satellite's: at release, and after each of those steps.
   claim if succeeds {
-    move.calls.size == mission.steps and result.rates.size == mission.steps + 1
+    move.calls.size == mission.steps
+      and result.rates.size == mission.steps + 1
+      and identical(result.rates[0], mission.body.rate.length())
+      and every move(moved, _, _, step) returned _ {
+        identical(result.rates[step + 1], moved.rate.length())
+      }
   }
 
-  claim if succeeds { identical(result.rates[0], mission.body.rate.length()) }
+  // The rest of the outcome is what those rates call for.
   claim if succeeds {
-    every move(moved, _, _, step) returned _ {
-      identical(result.rates[step + 1], moved.rate.length())
-    }
+    has_every_switch(result, mission) and has_right_ending(result, mission)
   }
 
-  // It returns every switch that those rates call for, at its step's time, and no others.
-  claim if succeeds { has_every_switch(result, mission) }
-
-  // It returns the unfinished hold, or the rise while pointing, that those rates end with.
-  claim if succeeds { has_right_ending(result, mission) }
-
-  // Pointing never starts until the rate has been below the threshold for the whole hold.
-  claim if succeeds {
-    every change in result.changes {
-      start = change.time.units / mission.step.units - mission.rule.hold_steps
-      if change.to is :pointing { is_held(result.rates, start, mission.rule) }
-    }
-  }
-
-  // It never ends unless the rate is out from under the threshold, so a new start is a new
-  // crossing.
-  claim if succeeds {
-    every change in result.changes {
-      rate = result.rates[change.time.units / mission.step.units]
-      if change.to is :damping { rate > mission.rule.settle_below }
-    }
-  }
-
-  // There's at most one switch to pointing for each crossing of the threshold.
-  claim if succeeds {
-    result.changes.count(change => change.to is :pointing)
-      <= crossings(result.rates, mission.rule.settle_below)
-  }
+  // Whatever the rule for switching says, the controller is never hasty and never chatters.
+  claim if succeeds { points_only_after_hold(result, mission) }
+  claim if succeeds { damps_only_over_threshold(result, mission) }
+  claim if succeeds { points_once_per_crossing(result, mission) }
 
   var satellite = mission.body, torquers = mission.coils, switch = Switch(mission.rule)
   var changes = List<ModeChange>()
@@ -125,18 +105,24 @@ pub fn run(mission: Mission, record: fn(Sample)) -> Outcome {
   // With no earlier reading to compare with, the first step sees no change in the field.
   var reading = satellite.attitude.to_body(mission.field.at(0.0))
   for step in 0..=mission.steps {
+    // Each earlier step showed the switch one rate and made one move, so a step's number finds
+    // both.
     invariant identical(switch.rule, mission.rule) and switch.rates.size == step
     invariant move.calls.size == step
+
+    // The satellite is where the last move left it, so the next move starts from there.
     invariant every move(moved, _, _, at) returned _ {
       if at == step - 1 { identical(moved, satellite) }
     }
 
+    // The switch's rates, which become the outcome's, start with the one at release.
     invariant if step == 0 {
       identical(satellite, mission.body)
     } else {
       identical(switch.rates[0], mission.body.rate.length())
     }
 
+    // Each move's rate follows, except the latest, which the switch is about to be shown.
     invariant every move(moved, _, _, at) returned _ {
       0 <= at < step
         and identical(
@@ -145,6 +131,7 @@ pub fn run(mission: Mission, record: fn(Sample)) -> Outcome {
         )
     }
 
+    // `changes` keeps up with the switch, so what Switch claims of its rates holds of them too.
     invariant are_at_steps(changes, switch_steps(switch.rates, mission.rule), mission.step)
     invariant (switch.mode is :pointing) == (changes.size % 2 == 1)
     invariant changes.count(change => change.to is :pointing) == switch.times_entered
@@ -190,6 +177,7 @@ fn move(edit satellite: Body, mission: Mission, command: Vec3<F64>, step: Int) {
   }
 }
 
+// It has every switch that its rates call for, at its step's time, and no others.
 pub spec fn has_every_switch(outcome: Outcome, mission: Mission) -> Bool {
   are_at_steps(outcome.changes, switch_steps(outcome.rates, mission.rule), mission.step)
 }
@@ -204,9 +192,33 @@ pub spec fn is_first_settling(settled: Seconds?, rates: [F64], mission: Mission)
     and every earlier in 0..start { not is_held(rates, earlier, mission.rule) }
 }
 
+// It has the unfinished hold, or the rise while pointing, that its rates end with.
 pub spec fn has_right_ending(outcome: Outcome, mission: Mission) -> Bool {
   is_hold_start(outcome.hold_start, outcome.rates, mission.rule)
     and is_rise(outcome.rise, outcome.rates, mission.rule)
+}
+
+// Pointing never starts until the rate has been below the threshold for the whole hold.
+spec fn points_only_after_hold(outcome: Outcome, mission: Mission) -> Bool {
+  every change in outcome.changes {
+    start = change.time.units / mission.step.units - mission.rule.hold_steps
+    if change.to is :pointing { is_held(outcome.rates, start, mission.rule) }
+  }
+}
+
+// Pointing never ends unless the rate is over the threshold, so a new start is a new crossing.
+spec fn damps_only_over_threshold(outcome: Outcome, mission: Mission) -> Bool {
+  every change in outcome.changes {
+    step = change.time.units / mission.step.units
+    0 <= step < outcome.rates.size
+      and if change.to is :damping { outcome.rates[step] > mission.rule.settle_below }
+  }
+}
+
+// There's at most one switch to pointing for each crossing of the threshold.
+spec fn points_once_per_crossing(outcome: Outcome, mission: Mission) -> Bool {
+  outcome.changes.count(change => change.to is :pointing)
+    <= crossings(outcome.rates, mission.rule.settle_below)
 }
 
 // Whether there's one change at each of these steps, first to pointing and then back and forth.
