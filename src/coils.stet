@@ -161,8 +161,7 @@ fn last_multiple(saturation: F64, resolution: F64) -> F64 {
   prove multiple <= levels * resolution
   prove multiple <= saturation + (saturation * 6e-15 + resolution * 1e-15)
 
-  // It takes off less than a level, so there's no room for another, whichever of the two is
-  // returned.
+  // It takes off less than a level, so there's no room for another before the saturation.
   prove multiple + resolution >= saturation - (saturation + resolution) * 7e-15
   prove is_last(multiple, saturation, resolution) and is_last(saturation, saturation, resolution)
 

@@ -105,8 +105,7 @@ pub fn run(mission: Mission, record: fn(Sample)) -> Outcome {
   // With no earlier reading to compare with, the first step sees no change in the field.
   var reading = satellite.attitude.to_body(mission.field.at(0.0))
   for step in 0..=mission.steps {
-    // Each earlier step showed the switch one rate and made one move, so a step's number finds
-    // both.
+    // Each earlier step showed the switch one rate, and made one move.
     invariant identical(switch.rule, mission.rule) and switch.rates.size == step
     invariant move.calls.size == step
 

@@ -16,9 +16,9 @@ pub fn substeps(
   field: Field,
   seconds: F64,
 ) -> Int? {
-  // The rough bound is too loose to refuse a step, so the exact one has the last word. The turn
-  // also sets the substeps, so using the exact bound throughout would change the last digits of old
-  // runs.
+  // The rough bound is too loose to refuse a step, so the exact one has the last word. But the
+  // turn also sets the substeps, and using the exact bound throughout would change the last
+  // digits of old runs.
   strength = field.max_strength()
   turn = allowed_turn(rate, rough_acceleration_bound(inertia, moment, strength), field, seconds)
     else allowed_turn(rate, exact_acceleration_bound(inertia, moment, strength), field, seconds)
