@@ -1,5 +1,4 @@
 // The three plots that the command saves for a single run.
-import arrays
 import server/scenarios { run_command, write_file }
 import ../main { plot_names, saved_plot, saved_text, with_mission }
 import ../model
@@ -11,7 +10,8 @@ fn expect_plots_show_run(source: Str, also: fn()) {
   series = samples.map(sample => (F64(sample.time.units) / 1e6, sample))
   with_mission(source, () => {
     expect run_command("sat.json").exit_code == 0
-    [rates, total, commands] = arrays.map(plot_names, name => saved_plot(name))
+    [rates, total, commands] =
+      plot_names.map(name => saved_plot(name)) else panic("there are three")
     total.expect_curve(
       "Total rate (deg/s)",
       series.map(((time, sample)) => (time, sample.rate.length().to_degrees())),
